@@ -1,0 +1,16 @@
+# Notes
+
+## Open questions
+- **Who keeps the two slot counters equal?** SPEC.md takes a shared counter for granted. Here the caller passes the slot's number to both ends. Rescue mends a missed map, and not a clock that has slipped.
+- **Must a link survive a restart of the headset?** A headset that has lost its count can't say how many samples are missing. Here a restart begins a new session, with a new `link_id` at both ends.
+- **Is a lost sample sent again?** SPEC.md doesn't say. Here it is, for as long as it fits in the headset's queue. A full queue drops its oldest sample, since fresh ones matter more to a live stream.
+- **How much is "a few hundred bytes"?** Here it's at most 384, queued samples included, and no heap.
+
+## Rules that must always hold
+1. Two ends with the same map and counter always pick the same channel.
+2. The map never shrinks below its minimum size.
+3. The worst-scoring channels are retired first, and every retired channel gets tested again.
+4. A map change is announced ahead of time, and ends that heard of it switch in the same slot.
+5. A headset that missed a change finds its base on the rescue channels.
+6. Every sample either arrives once, in order and unchanged, or is counted in a gap of exact length.
+7. The headset's link state fits in a few hundred bytes.
