@@ -23,6 +23,16 @@ pub fn ChannelSet.size(self) -> Int { @bits.count_ones() }
 
 pub fn ChannelSet.is_within(self, other: ChannelSet) -> Bool { @bits & ~other.bits == 0 }
 
+pub fn ChannelSet.without(self, other: ChannelSet) -> ChannelSet {
+  claim every channel in 0..64 {
+    result.has(channel) == (@has(channel) and not other.has(channel))
+  }
+
+  claim if @size() > other.size() { result.size() > 0 }
+
+  ChannelSet { bits: @bits & ~other.bits }
+}
+
 pub fn ChannelSet.add(edit self, channel: Channel) {
   claim every other in 0..64 { @has(other) == (other == channel or (old self).has(other)) }
   claim @size() == (old self).size() + Int(not (old self).has(channel))

@@ -1,0 +1,120 @@
+// Scores each channel by its failures, and chooses the map from the scores.
+import ./channels { Channel, ChannelSet, max_channels }
+import ./settings { Settings }
+
+// A score is the number of failures in a channel's last eight tries. The distance between these two
+// limits keeps a middling channel from going in and out of the map at every review.
+const retire_score = 5
+const restore_score = 2
+
+pub type Scores {
+  // Each has a 1 for a failure, with the latest try in the lowest bit.
+  histories: [u8; max_channels] = [0; max_channels],
+
+  // The channels that have failed since the last success on any channel.
+  blamed: ChannelSet = ChannelSet {},
+}
+
+pub fn Scores.new() -> Scores { Scores {} }
+
+pub fn Scores.score(self, channel: Channel) -> Int { @histories[channel].count_ones() }
+
+pub fn Scores.record_success(edit self, channel: Channel) {
+  @histories[channel] = @histories[channel] <<% 1
+  @blamed = ChannelSet {}
+}
+
+// A headset that's out of range fails on every channel, which says nothing about any of them. So an
+// unbroken run of failures, however long, counts only once against each channel.
+pub fn Scores.record_failure(edit self, channel: Channel) {
+  if @blamed.has(channel) { return }
+  @blamed.add(channel)
+  @histories[channel] = (@histories[channel] <<% 1) | 1
+}
+
+// Returns the map that should follow this one.
+pub fn Scores.revise(self, settings: Settings, map: ChannelSet) -> ChannelSet {
+  claim settings.allows(result)
+
+  // No channel is retired while one that scores worse is in the new map.
+  claim every retired in 0..settings.channel_count {
+    if map.has(retired) and not result.has(retired) {
+      every kept in 0..settings.channel_count {
+        if result.has(kept) { @score(kept) <= @score(retired) }
+      }
+    }
+  }
+
+  // A channel that works is never retired, and one that has recovered always comes back.
+  claim every channel in 0..settings.channel_count {
+    if @score(channel) <= 2 or map.has(channel) and @score(channel) < 5 { result.has(channel) }
+  }
+
+  // A spoiled channel is only used if the map would be too small without it.
+  claim every channel in 0..settings.channel_count {
+    if result.has(channel) and @score(channel) >= 5 { result.size() == settings.min_map_size }
+  }
+
+  fit = @fit_channels(settings, map)
+  var revised = fit
+  while revised.size() < settings.min_map_size {
+    invariant revised.is_within(settings.band())
+    invariant revised == fit or revised.size() <= settings.min_map_size
+    invariant every channel in 0..64 {
+      if fit.has(channel) { revised.has(channel) }
+    }
+
+    invariant every added in 0..settings.channel_count {
+      if revised.has(added) and not fit.has(added) {
+        every other in 0..settings.channel_count {
+          revised.has(other) or @score(added) <= @score(other)
+        }
+      }
+    }
+
+    revised.add(@best_outside(revised, settings, map))
+  }
+
+  revised
+}
+
+fn Scores.fit_channels(self, settings: Settings, map: ChannelSet) -> ChannelSet {
+  claim result.is_within(settings.band())
+  claim every channel in 0..settings.channel_count { result.has(channel) == @is_fit(channel, map) }
+
+  var fit = ChannelSet {}
+  for channel in 0..settings.channel_count {
+    invariant fit.is_within(settings.band())
+    invariant every other in 0..64 { fit.has(other) == (other < channel and @is_fit(other, map)) }
+
+    if @is_fit(channel, map) { fit.add(channel) }
+  }
+
+  fit
+}
+
+fn Scores.is_fit(self, channel: Channel, map: ChannelSet) -> Bool {
+  if map.has(channel) { @score(channel) < retire_score } else { @score(channel) <= restore_score }
+}
+
+// Returns the best channel that isn't yet chosen. A tie goes to one that's in the map, so that the
+// map doesn't change for nothing, and then to the lowest.
+fn Scores.best_outside(self, chosen: ChannelSet, settings: Settings, map: ChannelSet) -> Channel {
+  require chosen.size() < settings.channel_count
+
+  claim result < settings.channel_count and not chosen.has(result)
+  claim every other in 0..settings.channel_count {
+    chosen.has(other) or @score(result) <= @score(other)
+  }
+
+  var best = settings.band().without(chosen).member(0)
+  for channel in 0..settings.channel_count {
+    if not chosen.has(channel) and @cost(channel, map) < @cost(best, map) { best = channel }
+  }
+
+  best
+}
+
+fn Scores.cost(self, channel: Channel, map: ChannelSet) -> Int {
+  2 * @score(channel) + Int(not map.has(channel))
+}
