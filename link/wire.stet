@@ -1,0 +1,121 @@
+// The two frames. In each slot the base sends a poll, and a headset that hears it sends a reply.
+//
+//   Poll                                        Reply
+//   1 byte   'P'                                1 byte    'R'
+//   8 bytes  the next sample that's wanted      8 bytes   the number of its first sample
+//   8 bytes  the map in use                     0 to 64   whole samples
+//   8 bytes  the next map                       4 bytes   checksum
+//   1 byte   slots until the switch, 1 to 64
+//   4 bytes  checksum
+//
+// Numbers are little-endian. Every poll has the whole plan, so hearing any one of them is enough to
+// catch up, however many changes were missed.
+//
+// The checksum is a CRC-32C of the settings, the slot's number and then the frame's other bytes. So
+// it also rejects a frame from another link or slot, or from an end that's set up differently.
+import crc
+import ./channels { ChannelSet }
+import ./hop { Slot }
+import ./plan { Plan, notice_slots }
+import ./queue { Queue, SampleNumber }
+import ./settings { Settings }
+
+const checksum_size = 4
+const poll_size = 30
+const reply_header_size = 9
+const max_payload = 64
+const max_frame_size = reply_header_size + max_payload + checksum_size
+
+// Why an end ignored a frame. A refused frame changes nothing.
+pub type Refusal = damaged | malformed
+
+Refusal is Shown {
+  fn text(self) -> Text {
+    match self {
+      :damaged => "the frame is damaged, or belongs to another link or slot"
+      :malformed => "the frame's checksum is right, but a partner couldn't have sent it"
+    }
+  }
+}
+
+// The bytes to transmit.
+pub type Frame { buffer: [u8; max_frame_size], size: Size } where size <= max_frame_size
+
+pub fn Frame.bytes(self) -> [u8] { @buffer[..@size] }
+
+pub data Poll { wanted: SampleNumber, plan: Plan }
+pub data Reply { first: SampleNumber, samples: [u8] }
+
+pub fn encode_poll(settings: Settings, slot: Slot, poll: Poll) -> Frame {
+  require slot < poll.plan.switch_at <= slot + notice_slots
+
+  var buffer = [u8(0); max_frame_size]
+  buffer[0] = 'P'
+  buffer.store_le64(1, u64(poll.wanted))
+  buffer.store_le64(9, poll.plan.map.bits)
+  buffer.store_le64(17, poll.plan.next_map.bits)
+  buffer[25] = u8(poll.plan.switch_at - slot)
+  seal(settings, slot, buffer, poll_size - checksum_size)
+}
+
+pub fn decode_poll(settings: Settings, slot: Slot, frame: [u8]) -> Poll fails Refusal {
+  claim if succeeds { result.plan.suits(settings) }
+
+  body = unseal(settings, slot, frame)
+  if frame.size != poll_size or body[0] != 'P' { fail :malformed }
+  wanted = SampleNumber.of(body.load_le64(1)) else fail :malformed
+  countdown = Int(body[25])
+  plan = Plan {
+    map: ChannelSet { bits: body.load_le64(9) },
+    next_map: ChannelSet { bits: body.load_le64(17) },
+    switch_at: slot + countdown,
+  }
+
+  if not (1 <= countdown <= notice_slots and plan.suits(settings)) { fail :malformed }
+  Poll { wanted, plan }
+}
+
+// Returns a reply with the queue's oldest samples.
+pub fn encode_reply(settings: Settings, slot: Slot, queue: Queue) -> Frame {
+  var buffer = [u8(0); max_frame_size]
+  buffer[0] = 'R'
+  buffer.store_le64(1, u64(queue.oldest))
+  payload_size = queue.peek(edit buffer[reply_header_size..reply_header_size + max_payload])
+  seal(settings, slot, buffer, reply_header_size + payload_size)
+}
+
+pub fn decode_reply(settings: Settings, slot: Slot, frame: [u8]) -> Reply fails Refusal {
+  claim if succeeds { result.samples.size % settings.sample_size == 0 }
+
+  body = unseal(settings, slot, frame)
+  if body.size < reply_header_size or frame.size > max_frame_size { fail :malformed }
+  samples = body[reply_header_size..]
+  if body[0] != 'R' or samples.size % settings.sample_size != 0 { fail :malformed }
+  Reply { first: SampleNumber.of(body.load_le64(1)) else fail :malformed, samples }
+}
+
+fn seal(settings: Settings, slot: Slot, take buffer: [u8; max_frame_size], size: Size) -> Frame {
+  require size <= max_frame_size - checksum_size
+
+  buffer.store_le32(size, checksum(settings, slot, buffer[..size]))
+  Frame { buffer, size: size + checksum_size }
+}
+
+// Returns the frame without its checksum.
+fn unseal(settings: Settings, slot: Slot, frame: [u8]) -> [u8] fails Refusal {
+  if frame.size < checksum_size { fail :damaged }
+  body = frame[..frame.size - checksum_size]
+  if frame.load_le32(body.size) != checksum(settings, slot, body) { fail :damaged }
+  body
+}
+
+fn checksum(settings: Settings, slot: Slot, body: [u8]) -> u32 {
+  var context = [u8(0); 18]
+  context.store_le32(0, settings.link_id)
+  context[4] = settings.sample_size
+  context[5] = settings.channel_count
+  context[6] = settings.min_map_size
+  context[7..10].copy_from(settings.rescue_channels)
+  context.store_le64(10, u64(slot))
+  crc.crc32c(crc.crc32c(0, context), body)
+}

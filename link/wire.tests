@@ -1,0 +1,103 @@
+import codec
+
+const usual = Settings { link_id: 7, sample_size: 2 }
+
+fn example_poll() -> Poll {
+  plan = Plan { map: usual.band(), next_map: ChannelSet { bits: 0xff00 }, switch_at: 128 }
+  Poll { wanted: 258, plan }
+}
+
+fn example_reply() -> Frame {
+  var queue = Queue.new(2)
+  for n in [u8(1), 3, 5] { queue.push([n, n + 1]) }
+  queue.acknowledge(1)
+  encode_reply(usual, 100, queue)
+}
+
+// Gives any bytes a checksum that's right for slot 100.
+fn forged(body: [u8]) -> List<u8> { concat([body, checksum(usual, 100, body).le_bytes()]) }
+
+// A separate program worked these out from the format's description.
+test "the bytes of each frame" {
+  expect codec.hex(encode_poll(usual, 100, example_poll()).bytes())
+    == "500201000000000000ffffffffff00000000ff0000000000001c39120501"
+  expect codec.hex(example_reply().bytes()) == "52010000000000000003040506df8fd5d7"
+}
+
+test "a poll reads back" (slot: Slot, wanted: SampleNumber, a: u64, b: u64, wait: u8) {
+  settings = Settings { ..usual, channel_count: 64, min_map_size: 1 }
+  plan = Plan {
+    map: ChannelSet { bits: max(a, 1) },
+    next_map: ChannelSet { bits: max(b, 1) },
+    switch_at: slot + 1 + wait % 64,
+  }
+
+  frame = encode_poll(settings, slot, Poll { wanted, plan })
+  expect decode_poll(settings, slot, frame.bytes()) == Poll { wanted, plan }
+}
+
+test "a reply reads back" {
+  frame = example_reply()
+  reply = decode_reply(usual, 100, frame.bytes())
+  expect reply.first == 1 and reply.samples == [3, 4, 5, 6]
+}
+
+test "any flipped bit or lost byte is noticed" {
+  poll = copy encode_poll(usual, 100, example_poll()).bytes()
+  for frame in [poll, copy example_reply().bytes()] {
+    for bit in 0..frame.size * 8 {
+      var flipped = copy frame
+      flipped[bit / 8] ^= u8(1) << (bit % 8)
+      expect decode_poll(usual, 100, flipped) fails :damaged
+      expect decode_reply(usual, 100, flipped) fails :damaged
+      expect decode_poll(usual, 100, frame[..bit / 8]) fails :damaged
+      expect decode_reply(usual, 100, frame[..bit / 8]) fails :damaged
+    }
+  }
+}
+
+test "a frame is only good for its own slot and settings" {
+  frame = encode_poll(usual, 100, example_poll())
+  expect decode_poll(usual, 101, frame.bytes()) fails :damaged
+  for other in [
+    Settings { ..usual, link_id: 8 },
+    Settings { ..usual, sample_size: 4 },
+    Settings { ..usual, channel_count: 41 },
+    Settings { ..usual, min_map_size: 7 },
+    Settings { ..usual, rescue_channels: [0, 20, 38] },
+  ] {
+    expect decode_poll(other, 100, frame.bytes()) fails :damaged
+  }
+}
+
+test "a poll that no base would send is refused" {
+  (at, byte) = each<(Int, u8)>(
+    (0, 'R'),    // It's the wrong kind.
+    (8, 0x80),   // The sample's number is too large.
+    (14, 1),     // The map has a channel outside the band.
+    (18, 0x7f),  // The next map has only seven channels.
+    (25, 0),     // There's no notice.
+    (25, 65),    // There's too much.
+  )
+
+  var body = copy encode_poll(usual, 100, example_poll()).bytes()[..26]
+  body[at] = byte
+  expect decode_poll(usual, 100, forged(body)) fails :malformed
+}
+
+test "a reply is accepted only with up to 64 bytes of whole samples" {
+  for size in 1..100 {
+    frame = forged(concat(["R", List.filled(size - 1, u8(0))]))
+    if 9 <= size <= 73 and size % 2 == 1 {
+      expect decode_reply(usual, 100, frame).samples.size == size - 9
+    } else {
+      expect decode_reply(usual, 100, frame) fails :malformed
+    }
+  }
+}
+
+test "a base doesn't take its own poll for a reply" {
+  settings = Settings { ..usual, sample_size: 1 }
+  frame = encode_poll(settings, 100, example_poll())
+  expect decode_reply(settings, 100, frame.bytes()) fails :malformed
+}
