@@ -6,10 +6,18 @@ pub module
 must only panic explicitly
 
 import ./link/channels
+import ./link/headset
 import ./link/hop
 import ./link/settings
+import ./link/wire
+import ./link/plan
+
+pub type Plan = plan.Plan
 
 pub type Channel = channels.Channel
 pub type ChannelSet = channels.ChannelSet
+pub type Frame = wire.Frame
+pub type Headset = headset.Headset
+pub type Refusal = wire.Refusal
 pub type Settings = settings.Settings
 pub type Slot = hop.Slot

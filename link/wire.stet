@@ -27,13 +27,14 @@ const max_payload = 64
 const max_frame_size = reply_header_size + max_payload + checksum_size
 
 // Why an end ignored a frame. A refused frame changes nothing.
-pub type Refusal = damaged | malformed
+pub type Refusal = damaged | malformed | restarted
 
 Refusal is Shown {
   fn text(self) -> Text {
     match self {
       :damaged => "the frame is damaged, or belongs to another link or slot"
       :malformed => "the frame's checksum is right, but a partner couldn't have sent it"
+      :restarted => "the base has samples that this headset never took, so both need a new link_id"
     }
   }
 }
