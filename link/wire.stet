@@ -27,7 +27,7 @@ const max_payload = 64
 const max_frame_size = reply_header_size + max_payload + checksum_size
 
 // Why an end ignored a frame. A refused frame changes nothing.
-pub type Refusal = damaged | malformed | restarted
+pub type Refusal = damaged | malformed | restarted | unexpected
 
 Refusal is Shown {
   fn text(self) -> Text {
@@ -35,6 +35,7 @@ Refusal is Shown {
       :damaged => "the frame is damaged, or belongs to another link or slot"
       :malformed => "the frame's checksum is right, but a partner couldn't have sent it"
       :restarted => "the base has samples that this headset never took, so both need a new link_id"
+      :unexpected => "no poll is waiting for a reply"
     }
   }
 }
@@ -86,6 +87,8 @@ pub fn encode_reply(settings: Settings, slot: Slot, queue: Queue) -> Frame {
 }
 
 pub fn decode_reply(settings: Settings, slot: Slot, frame: [u8]) -> Reply fails Refusal {
+  from frame
+
   claim if succeeds { result.samples.size % settings.sample_size == 0 }
 
   body = unseal(settings, slot, frame)
@@ -104,6 +107,8 @@ fn seal(settings: Settings, slot: Slot, take buffer: [u8; max_frame_size], size:
 
 // Returns the frame without its checksum.
 fn unseal(settings: Settings, slot: Slot, frame: [u8]) -> [u8] fails Refusal {
+  from frame
+
   if frame.size < checksum_size { fail :damaged }
   body = frame[..frame.size - checksum_size]
   if frame.load_le32(body.size) != checksum(settings, slot, body) { fail :damaged }

@@ -1,0 +1,104 @@
+// The end that receives samples. It scores the channels, and decides the map for both ends.
+import ./channels { Channel, ChannelSet }
+import ./delivery { Delivery }
+import ./hop { Slot, channel_for }
+import ./plan { Plan, notice_slots }
+import ./queue { SampleNumber }
+import ./scores { Scores }
+import ./settings { Settings }
+import ./wire { Frame, Refusal }
+
+pub type Base {
+  pub readonly settings: Settings,
+  pub readonly plan: Plan,
+  scores: Scores,
+
+  // Every earlier sample has been delivered, or reported in a gap.
+  pub readonly wanted: SampleNumber = 0,
+
+  // The slot after the latest poll's.
+  pub readonly free_slot: Int = 0,
+  unanswered: SentPoll? = none,
+}
+  claim @plan.suits(@settings) and @plan.switch_at < @free_slot + notice_slots
+
+data SentPoll { slot: Slot, channel: Channel }
+
+pub fn Base.new(settings: Settings) -> Base {
+  Base { settings, plan: Plan.first(settings), scores: Scores.new() }
+}
+
+// Returns the map for a slot, from the latest poll's on, as far as it has been decided.
+pub fn Base.map(self, slot: Slot) -> ChannelSet {
+  claim result.size() >= @settings.min_map_size
+
+  @plan.map_at(slot)
+}
+
+// Returns the channel on which to send this slot's poll, and then to listen for the reply.
+pub fn Base.channel(self, slot: Slot) -> Channel {
+  claim result == channel_for(@settings, @map(slot), slot)
+
+  @plan.channel_at(@settings, slot)
+}
+
+// Returns how many of the channel's last eight tries failed.
+pub fn Base.score(self, channel: Channel) -> Int { @scores.score(channel) }
+
+// Starts a slot, and returns the poll to send in it. Slots may be skipped, but not repeated. If the
+// poll before this one got no reply, that counts against its channel.
+pub fn Base.poll(edit self, slot: Slot) -> Frame {
+  require slot >= @free_slot
+
+  // No change takes effect without 64 slots' notice, and none is altered once it's announced.
+  claim every later: Slot {
+    if slot <= later < slot + 64 { @map(later) == (old self).map(later) }
+  }
+
+  claim if slot < old @plan.switch_at { @plan == old @plan }
+  claim @wanted == old @wanted
+  claim never allocates
+
+  if @unanswered is some(sent) { @scores.record_failure(sent.channel) }
+  @free_slot = slot + 1
+
+  // Each switch is followed at once by the review that decides the next one.
+  if slot >= @plan.switch_at {
+    map = @plan.next_map
+    @plan = Plan { map, next_map: @scores.revise(@settings, map), switch_at: slot + notice_slots }
+  }
+
+  @unanswered = SentPoll { slot, channel: @plan.channel_at(@settings, slot) }
+  wire.encode_poll(@settings, slot, wire.Poll { wanted: @wanted, plan: @plan })
+}
+
+// Takes what was heard after the latest poll, and returns what it adds to the stream.
+pub fn Base.receive(edit self, frame: [u8]) -> Delivery fails Refusal {
+  from frame
+
+  claim if fails { identical(self, old self) }
+  claim @plan == old @plan
+
+  // The deliveries cover the stream with no hole and no overlap.
+  claim if succeeds {
+    result.position == old @wanted
+      and result.sample_size == @settings.sample_size
+      and (@wanted - result.position - result.lost) * result.sample_size == result.samples.size
+  }
+
+  claim never allocates
+
+  sent = @unanswered else fail :unexpected
+  reply = wire.decode_reply(@settings, sent.slot, frame)
+
+  // The headset has just heard which sample is wanted, so it never sends an earlier one.
+  if reply.first < @wanted { fail :malformed }
+  count = reply.samples.size / @settings.sample_size
+  end = SampleNumber.of(reply.first + count) else fail :malformed
+
+  delivery = Delivery.new(@wanted, reply.first - @wanted, reply.samples, @settings.sample_size)
+  @wanted = end
+  @unanswered = none
+  @scores.record_success(sent.channel)
+  delivery
+}
