@@ -51,6 +51,8 @@ pub data Reply { first: SampleNumber, samples: [u8] }
 pub fn encode_poll(settings: Settings, slot: Slot, poll: Poll) -> Frame {
   require slot < poll.plan.switch_at <= slot + notice_slots
 
+  claim is_poll(settings, slot, result.bytes(), poll)
+
   var buffer = [u8(0); max_frame_size]
   buffer[0] = 'P'
   buffer.store_le64(1, u64(poll.wanted))
@@ -61,7 +63,15 @@ pub fn encode_poll(settings: Settings, slot: Slot, poll: Poll) -> Frame {
 }
 
 pub fn decode_poll(settings: Settings, slot: Slot, frame: [u8]) -> Poll fails Refusal {
-  claim if succeeds { result.plan.suits(settings) }
+  claim if succeeds {
+    result.plan.suits(settings) and is_poll(settings, slot, frame, result)
+  }
+
+  claim every sent: Poll {
+    if is_poll(settings, slot, frame, sent) and sent.plan.suits(settings) {
+      succeeds and result == sent
+    }
+  }
 
   body = unseal(settings, slot, frame)
   if frame.size != poll_size or body[0] != 'P' { fail :malformed }
@@ -79,6 +89,15 @@ pub fn decode_poll(settings: Settings, slot: Slot, frame: [u8]) -> Poll fails Re
 
 // Returns a reply with the queue's oldest samples.
 pub fn encode_reply(settings: Settings, slot: Slot, queue: Queue) -> Frame {
+  require queue.sample_size == settings.sample_size
+
+  spec payload = min(queue.next - queue.oldest, 64 / queue.sample_size) * queue.sample_size
+  claim is_reply(settings, slot, result.bytes())
+  claim result.bytes().load_le64(1) == queue.oldest and result.bytes().size == 13 + payload
+  claim every at in 0..payload {
+    result.bytes()[9 + at] == queue.stream_byte(queue.oldest * queue.sample_size + at)
+  }
+
   var buffer = [u8(0); max_frame_size]
   buffer[0] = 'R'
   buffer.store_le64(1, u64(queue.oldest))
@@ -89,7 +108,10 @@ pub fn encode_reply(settings: Settings, slot: Slot, queue: Queue) -> Frame {
 pub fn decode_reply(settings: Settings, slot: Slot, frame: [u8]) -> Reply fails Refusal {
   from frame
 
-  claim if succeeds { result.samples.size % settings.sample_size == 0 }
+  claim succeeds == is_reply(settings, slot, frame)
+  claim if succeeds {
+    result.first == frame.load_le64(1) and result.samples == frame[9..frame.size - 4]
+  }
 
   body = unseal(settings, slot, frame)
   if body.size < reply_header_size or frame.size > max_frame_size { fail :malformed }
@@ -100,6 +122,9 @@ pub fn decode_reply(settings: Settings, slot: Slot, frame: [u8]) -> Reply fails 
 
 fn seal(settings: Settings, slot: Slot, take buffer: [u8; max_frame_size], size: Size) -> Frame {
   require size <= max_frame_size - checksum_size
+
+  claim result.bytes().size == size + 4 and is_sealed(settings, slot, result.bytes())
+  claim result.bytes()[..size] == (old buffer)[..size]
 
   buffer.store_le32(size, checksum(settings, slot, buffer[..size]))
   Frame { buffer, size: size + checksum_size }
@@ -124,4 +149,30 @@ fn checksum(settings: Settings, slot: Slot, body: [u8]) -> u32 {
   context[7..10].copy_from(settings.rescue_channels)
   context.store_le64(10, u64(slot))
   crc.crc32c(crc.crc32c(0, context), body)
+}
+
+// These restate the layout at the top of this file, for the claims.
+
+pub spec fn is_poll(settings: Settings, slot: Slot, frame: [u8], poll: Poll) -> Bool {
+  frame.size == 30
+    and is_sealed(settings, slot, frame)
+    and frame[0] == 'P'
+    and frame.load_le64(1) == poll.wanted
+    and frame.load_le64(9) == poll.plan.map.bits
+    and frame.load_le64(17) == poll.plan.next_map.bits
+    and frame[25] == poll.plan.switch_at - slot
+    and 1 <= frame[25] <= 64
+}
+
+pub spec fn is_reply(settings: Settings, slot: Slot, frame: [u8]) -> Bool {
+  13 <= frame.size <= 77
+    and is_sealed(settings, slot, frame)
+    and frame[0] == 'R'
+    and frame.load_le64(1) <= 1 << 56
+    and (frame.size - 13) % settings.sample_size == 0
+}
+
+spec fn is_sealed(settings: Settings, slot: Slot, frame: [u8]) -> Bool {
+  4 <= frame.size <= 77
+    and frame.load_le32(frame.size - 4) == checksum(settings, slot, frame[..frame.size - 4])
 }
