@@ -1,7 +1,16 @@
 // Laws that span several calls. This file is only here for its proofs.
+import ./link/base { Base }
 import ./link/channels { Channel, ChannelSet }
+import ./link/headset { Headset }
 import ./link/hop { Slot, channel_for }
 import ./link/settings { Settings }
+import ./link/wire
+
+pub proof fn same_map_means_same_channel(base: Base, headset: Headset, slot: Slot) {
+  require base.settings == headset.settings, base.map(slot) == headset.map(slot)
+
+  claim base.channel(slot) == headset.channel(slot)
+}
 
 // In any 48 slots, there's one in which an end is on each rescue channel, whatever its map.
 pub proof fn ends_meet_on_each_rescue_channel(settings: Settings, start: Slot, which: Int) {
@@ -29,4 +38,56 @@ pub proof fn every_channel_is_tested_again(settings: Settings, start: Slot, chan
   claim every map: ChannelSet {
     if settings.allows(map) { channel_for(settings, map, start + wait) == channel }
   }
+}
+
+// Runs a slot whose poll gets through, whatever the two ends have missed before. From then on they
+// have the same plan, and so switch maps in the same slot.
+pub fn one_poll_is_enough(edit base: Base, edit headset: Headset, slot: Slot) {
+  require base.settings == headset.settings, slot >= base.free_slot
+  require base.wanted <= headset.sample_count()
+
+  claim succeeds and headset.plan == base.plan
+
+  // If the reply is then lost, the headset still has every wanted sample that it had before.
+  claim headset.oldest_queued() == max((old headset).oldest_queued(), base.wanted)
+  claim headset.sample_count() == (old headset).sample_count() and base.wanted == old base.wanted
+  claim every at: Int { headset.stream_byte(at) == (old headset).stream_byte(at) }
+
+  poll = base.poll(slot)
+  _ = headset.answer(slot, poll.bytes())
+}
+
+// Runs a slot whose poll and reply both get through, whatever was lost before.
+pub fn gaps_are_exact(edit base: Base, edit headset: Headset, slot: Slot) -> ProofOnly<Bool> {
+  require base.settings == headset.settings, slot >= base.free_slot
+  require base.wanted <= headset.sample_count()
+
+  claim succeeds and result
+  claim base.wanted <= headset.sample_count()
+
+  spec before = headset
+  spec wanted = base.wanted
+  spec size = Int(base.settings.sample_size)
+  spec first = max(wanted, headset.oldest_queued())
+
+  poll = base.poll(slot)
+  reply = headset.answer(slot, poll.bytes())
+  spec count = min(before.sample_count() - first, 64 / size)
+  prove wire.is_reply(base.settings, slot, reply.bytes())
+  prove reply.bytes().load_le64(1) == first and reply.bytes().size == 13 + count * size
+  prove (reply.bytes().size - 13) / size == count
+  prove every at in 0..count * size {
+    reply.bytes()[9 + at] == before.stream_byte(first * size + at)
+  }
+
+  delivery = base.receive(reply.bytes())
+
+  // The gap is just the samples that the base never got and the headset no longer has. After it
+  // come as many of the queued ones as fit in a reply, byte for byte.
+  proof_only(
+    delivery.position == wanted
+      and delivery.lost == first - wanted
+      and delivery.samples.size == count * size
+      and every at, byte in delivery.samples { byte == before.stream_byte(first * size + at) },
+  )
 }

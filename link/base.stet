@@ -56,6 +56,12 @@ pub fn Base.poll(edit self, slot: Slot) -> Frame {
   }
 
   claim if slot < old @plan.switch_at { @plan == old @plan }
+
+  // Each new map comes from the scores, so the claims of `revise` hold for it.
+  claim if slot >= old @plan.switch_at {
+    @plan.next_map == @scores.revise(@settings, @plan.map) and @plan.switch_at == slot + 64
+  }
+
   claim @wanted == old @wanted
   claim never allocates
 

@@ -10,6 +10,7 @@ pub type Headset { pub readonly settings: Settings, pub readonly plan: Plan, que
   claim @plan.suits(@settings) and @queue.sample_size == @settings.sample_size
 
 pub fn Headset.new(settings: Settings) -> Headset {
+  claim result.sample_count() == 0 and result.oldest_queued() == 0
   claim never allocates
 
   Headset { settings, plan: Plan.first(settings), queue: Queue.new(settings.sample_size) }
@@ -19,6 +20,18 @@ pub fn Headset.new(settings: Settings) -> Headset {
 // gap, unless it had already arrived.
 pub fn Headset.push(edit self, sample: [u8]) {
   require sample.size == @settings.sample_size
+
+  spec size = Int(old @settings.sample_size)
+  spec start = (old self).sample_count() * size
+  claim @sample_count() == (old self).sample_count() + 1 and @plan == old @plan
+  claim every at, byte in sample { @stream_byte(start + at) == byte }
+
+  // Only the oldest sample can be dropped, and only when 256 bytes can't hold them all.
+  spec oldest = (old self).oldest_queued()
+  claim @oldest_queued() == oldest + Int((@sample_count() - oldest) * size > 256)
+  claim every at in @oldest_queued() * size..start {
+    @stream_byte(at) == (old self).stream_byte(at)
+  }
 
   claim never allocates
 
@@ -54,3 +67,9 @@ pub fn Headset.answer(edit self, slot: Slot, frame: [u8]) -> Frame fails Refusal
   @queue.acknowledge(poll.wanted)
   wire.encode_reply(@settings, slot, @queue)
 }
+
+// The claims describe the queue in these terms.
+
+pub spec fn Headset.oldest_queued(self) -> Int { @queue.oldest }
+
+pub spec fn Headset.stream_byte(self, at: Int) -> u8 { @queue.stream_byte(at) }
