@@ -92,6 +92,7 @@ pub fn Base.receive(edit self, frame: [u8]) -> Delivery fails Refusal {
       and (@wanted - result.position - result.lost) * result.sample_size == result.samples.size
   }
 
+  claim never panics
   claim never allocates
 
   sent = @unanswered else fail :unexpected

@@ -59,6 +59,7 @@ pub fn Headset.channel(self, slot: Slot) -> Channel {
 // Takes what was heard in this slot, and returns the reply. If it fails, send nothing.
 pub fn Headset.answer(edit self, slot: Slot, frame: [u8]) -> Frame fails Refusal {
   claim if fails { identical(self, old self) }
+  claim never panics
   claim never allocates
 
   poll = wire.decode_poll(@settings, slot, frame)
