@@ -14,3 +14,12 @@
 5. A headset that missed a change finds its base on the rescue channels.
 6. Every sample either arrives once, in order and unchanged, or is counted in a gap of exact length.
 7. The headset's link state fits in a few hundred bytes.
+
+## Other rules
+- An unbroken run of unanswered polls counts at most once against each channel, so an outage doesn't spoil the scores.
+- A poll counts as failed when the next one is sent. A slot that the base skips counts for nothing.
+- Between channels with the same score, the one that's already in the map stays, and then the lower-numbered one.
+- A rescue channel can be retired from the map like any other. It's still used in its rescue slots.
+- The base switches maps at the announced slot even if the headset never answered.
+- A gap is reported with the next reply that gets through, so none is reported if the headset never comes back.
+- A headset refuses a poll, as `:restarted`, if the base has samples that it never took. That can't catch every restart under an old `link_id`.

@@ -1,8 +1,12 @@
 // A frequency-hopping radio link that learns which channels are spoiled.
+//
+// Make a Base and a Headset from the same Settings. In each slot, the base sends `poll` on its
+// `channel`, the headset passes what it hears to `answer`, and the base passes the reply to
+// `receive`. Neither touches a radio or a clock. lab.stet has simulated channels to run them over.
 
 pub module
 
-// No frame off the air, however damaged, can crash an end.
+// Every index, shift and sum in the link has to be proved safe, apart from the count of samples.
 must only panic explicitly
 
 import ./link/base
@@ -10,11 +14,9 @@ import ./link/channels
 import ./link/delivery
 import ./link/headset
 import ./link/hop
+import ./link/plan
 import ./link/settings
 import ./link/wire
-import ./link/plan
-
-pub type Plan = plan.Plan
 
 pub type Base = base.Base
 pub type Channel = channels.Channel
@@ -23,6 +25,7 @@ pub type Delivery = delivery.Delivery
 pub type Event = delivery.Event
 pub type Frame = wire.Frame
 pub type Headset = headset.Headset
+pub type Plan = plan.Plan
 pub type Refusal = wire.Refusal
 pub type Settings = settings.Settings
 pub type Slot = hop.Slot
