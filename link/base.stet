@@ -63,6 +63,7 @@ pub fn Base.poll(edit self, slot: Slot) -> Frame {
   }
 
   claim @wanted == old @wanted
+  claim terminates
   claim never allocates
 
   if @unanswered is some(sent) { @scores.record_failure(sent.channel) }

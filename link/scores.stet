@@ -58,6 +58,7 @@ pub fn Scores.revise(self, settings: Settings, map: ChannelSet) -> ChannelSet {
   fit = @fit_channels(settings, map)
   var revised = fit
   while revised.size() < settings.min_map_size {
+    decreases settings.min_map_size - revised.size()
     invariant revised.is_within(settings.band())
     invariant revised == fit or revised.size() <= settings.min_map_size
     invariant every channel in 0..64 {
