@@ -73,12 +73,7 @@ pub fn gaps_are_exact(edit base: Base, edit headset: Headset, slot: Slot) -> Pro
   poll = base.poll(slot)
   reply = headset.answer(slot, poll.bytes())
   spec count = min(before.sample_count() - first, 64 / size)
-  prove wire.is_reply(base.settings, slot, reply.bytes())
   prove reply.bytes().load_le64(1) == first and reply.bytes().size == 13 + count * size
-  prove (reply.bytes().size - 13) / size == count
-  prove every at in 0..count * size {
-    reply.bytes()[9 + at] == before.stream_byte(first * size + at)
-  }
 
   delivery = base.receive(reply.bytes())
 

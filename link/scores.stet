@@ -61,10 +61,13 @@ pub fn Scores.revise(self, settings: Settings, map: ChannelSet) -> ChannelSet {
     decreases settings.min_map_size - revised.size()
     invariant revised.is_within(settings.band())
     invariant revised == fit or revised.size() <= settings.min_map_size
+
+    // The map only grows, so every fit channel stays in it.
     invariant every channel in 0..64 {
       if fit.has(channel) { revised.has(channel) }
     }
 
+    // Each channel that makes up the minimum scores no worse than any that's left out.
     invariant every added in 0..settings.channel_count {
       if revised.has(added) and not fit.has(added) {
         every other in 0..settings.channel_count {
