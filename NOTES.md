@@ -7,7 +7,7 @@
 - **How much is "a few hundred bytes"?** Here it's at most 384, queued samples included, and no heap.
 
 ## Rules that must always hold
-1. Two ends with the same map and counter always pick the same channel.
+1. Two ends with the same map and counter always pick the same channel, even if they were built from different versions. So the hop sequence and the frames' bytes never change.
 2. The map never shrinks below its minimum size.
 3. The worst-scoring channels are retired first, and every retired channel gets tested again.
 4. A map change is announced ahead of time, and ends that heard of it switch in the same slot.

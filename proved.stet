@@ -2,7 +2,7 @@
 import ./link/base { Base }
 import ./link/channels { Channel, ChannelSet }
 import ./link/headset { Headset }
-import ./link/hop { Slot, channel_for }
+import ./link/hop { Slot, channel_for, is_in_sequence }
 import ./link/settings { Settings }
 import ./link/wire
 
@@ -10,6 +10,24 @@ pub proof fn same_map_means_same_channel(base: Base, headset: Headset, slot: Slo
   require base.settings == headset.settings, base.map(slot) == headset.map(slot)
 
   claim base.channel(slot) == headset.channel(slot)
+}
+
+// The sequence's definition leaves no choice, so any other version that keeps to it agrees with
+// this.
+pub proof fn versions_agree(settings: Settings, map: ChannelSet, slot: Slot, theirs: Channel) {
+  require settings.allows(map), is_in_sequence(settings, map, slot, theirs)
+
+  claim theirs == channel_for(settings, map, slot)
+
+  ours = channel_for(settings, map, slot)
+  ranks_rise(map.bits, ours, theirs)
+  ranks_rise(map.bits, theirs, ours)
+}
+
+proof fn ranks_rise(bits: u64, low: Channel, high: Channel) {
+  claim if low < high and (bits >> low) & 1 == 1 {
+    (bits & ((u64(1) << low) - 1)).count_ones() < (bits & ((u64(1) << high) - 1)).count_ones()
+  } by bits
 }
 
 // In any 48 slots, there's one in which an end is on each rescue channel, whatever its map.

@@ -1,5 +1,8 @@
 // The hop sequence. It depends only on the settings, the map and the slot's number, so there's no
 // state for two ends to disagree about.
+//
+// The sequence is part of the protocol, since the two ends may be built from different versions.
+// `is_in_sequence`, at the end of this file, defines it. The code may change, but that mustn't.
 import ./channels { Channel, ChannelSet }
 import ./settings { Settings, rescue_channel_count }
 
@@ -32,6 +35,7 @@ pub fn channel_for(settings: Settings, map: ChannelSet, slot: Slot) -> Channel {
   require settings.allows(map)
 
   claim result < settings.channel_count
+  claim is_in_sequence(settings, map, slot, result)
   claim match slot_kind(settings, slot) {
     :hop => map.has(result)
     :rescue(channel) | :probe(channel) => result == channel
@@ -47,6 +51,7 @@ fn hop_within(settings: Settings, map: ChannelSet, slot: Slot) -> Channel {
   require settings.allows(map)
 
   claim result < settings.channel_count and map.has(result)
+  claim is_hop(settings, map, slot, result)
 
   // The first choice ignores the map, so ends whose maps differ a little still meet in most slots.
   noise = scramble(scramble(settings.link_id) +% u64(slot))
@@ -70,4 +75,37 @@ fn scale(noise: u32, count: Int) -> Channel {
   claim result < count
 
   (Int(noise) * count) >> 32
+}
+
+// These define the sequence for the claims. They share no helper or constant with the code.
+
+pub spec fn is_in_sequence(
+  settings: Settings,
+  map: ChannelSet,
+  slot: Slot,
+  channel: Channel,
+) -> Bool {
+  turn = slot + settings.link_id
+  match turn % 16 {
+    0 => channel == settings.rescue_channels[turn / 16 % 3]
+    8 => channel == turn / 16 % settings.channel_count
+    else => is_hop(settings, map, slot, channel)
+  }
+}
+
+// The hash's low half picks from the band. If that channel is retired, its high half picks from the
+// map's channels, counting from the lowest.
+spec fn is_hop(settings: Settings, map: ChannelSet, slot: Slot, channel: Channel) -> Bool {
+  hash = split_mix(split_mix(settings.link_id) +% u64(slot))
+  first = (Int(u32.wrap(hash)) * settings.channel_count) >> 32
+  rank = (Int(hash >> 32) * map.bits.count_ones()) >> 32
+  if (map.bits >> first) & 1 == 1 { return channel == first }
+  (map.bits >> channel) & 1 == 1 and (map.bits & ((u64(1) << channel) - 1)).count_ones() == rank
+}
+
+spec fn split_mix(seed: u64) -> u64 {
+  a = seed +% 0x9e37_79b9_7f4a_7c15
+  b = (a ^ (a >> 30)) *% 0xbf58_476d_1ce4_e5b9
+  c = (b ^ (b >> 27)) *% 0x94d0_49bb_1331_11eb
+  c ^ (c >> 31)
 }
