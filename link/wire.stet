@@ -11,8 +11,10 @@
 // Numbers are little-endian. Every poll has the whole plan, so hearing any one of them is enough to
 // catch up, however many changes were missed.
 //
-// The checksum is a CRC-32C of the settings, the slot's number and then the frame's other bytes. So
-// it also rejects a frame from another link or slot, or from an end that's set up differently.
+// The checksum is a CRC-32C of 18 bytes that aren't sent, and then the frame's other bytes. Those
+// 18 are the link's id in 4, a byte each for the sample size, the channel count, the minimum map
+// size and the three rescue channels, and the slot's number in 8. So it also rejects a frame from
+// another link or slot, or from an end that's set up differently.
 import crc
 import ./channels { ChannelSet }
 import ./hop { Slot }
@@ -141,6 +143,8 @@ fn unseal(settings: Settings, slot: Slot, frame: [u8]) -> [u8] fails Refusal {
 }
 
 fn checksum(settings: Settings, slot: Slot, body: [u8]) -> u32 {
+  claim result == checksum_of(settings, slot, body)
+
   var context = [u8(0); 18]
   context.store_le32(0, settings.link_id)
   context[4] = settings.sample_size
@@ -148,6 +152,7 @@ fn checksum(settings: Settings, slot: Slot, body: [u8]) -> u32 {
   context[6] = settings.min_map_size
   context[7..10].copy_from(settings.rescue_channels)
   context.store_le64(10, u64(slot))
+  prove context[..] == context_of(settings, slot)
   crc.crc32c(crc.crc32c(0, context), body)
 }
 
@@ -174,5 +179,16 @@ pub spec fn is_reply(settings: Settings, slot: Slot, frame: [u8]) -> Bool {
 
 spec fn is_sealed(settings: Settings, slot: Slot, frame: [u8]) -> Bool {
   4 <= frame.size <= 77
-    and frame.load_le32(frame.size - 4) == checksum(settings, slot, frame[..frame.size - 4])
+    and frame.load_le32(frame.size - 4) == checksum_of(settings, slot, frame[..frame.size - 4])
+}
+
+spec fn checksum_of(settings: Settings, slot: Slot, body: [u8]) -> u32 {
+  crc.crc32c_of(crc.crc32c_of(0, context_of(settings, slot)), body)
+}
+
+spec fn context_of(settings: Settings, slot: Slot) -> [u8] {
+  settings.link_id.le_bytes()[..]
+    + [settings.sample_size, settings.channel_count, settings.min_map_size]
+    + settings.rescue_channels[..]
+    + u64(slot).le_bytes()[..]
 }

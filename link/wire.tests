@@ -24,6 +24,30 @@ test "the bytes of each frame" {
   expect codec.hex(example_reply().bytes()) == "52010000000000000003040506df8fd5d7"
 }
 
+// These come from the same program. No byte of the settings is zero, and nor is any of the slot's
+// seven, so each has to be in its own place.
+test "the bytes of each frame, late in a session with unusual settings" {
+  settings = Settings {
+    link_id: 0xfedc_ba98,
+    sample_size: 32,
+    channel_count: 64,
+    min_map_size: 9,
+    rescue_channels: [5, 33, 63],
+  }
+
+  slot = 0xf1_e2d3_c4b5_a697
+  next_map = ChannelSet { bits: 0x8123_4567_89ab_cdef }
+  plan = Plan { map: settings.band(), next_map, switch_at: slot + 64 }
+  poll = encode_poll(settings, slot, Poll { wanted: 0xa1_b2c3_d4e5_f607, plan })
+  expect codec.hex(poll.bytes()) == "5007f6e5d4c3b2a100ffffffffffffffffefcdab89674523814026c9de3b"
+
+  var queue = Queue.new(32)
+  payload = List.filled_by(64, at => u8(at))
+  for sample in payload.chunks(32) { queue.push(sample) }
+  expect codec.hex(encode_reply(settings, slot, queue).bytes())
+    == "520000000000000000{codec.hex(payload)}6e659529"
+}
+
 test "a poll reads back" (slot: Slot, wanted: SampleNumber, a: u64, b: u64, wait: u8) {
   settings = Settings { ..usual, channel_count: 64, min_map_size: 1 }
   plan = Plan {
@@ -67,6 +91,22 @@ test "a frame is only good for its own slot and settings" {
     Settings { ..usual, rescue_channels: [0, 20, 38] },
   ] {
     expect decode_poll(other, 100, frame.bytes()) fails :damaged
+  }
+}
+
+test "every bit of the slot's number and of the link's id counts" {
+  poll = encode_poll(usual, 100, example_poll())
+  reply = example_reply()
+  for bit in 0..56 {
+    slot = Int(u64(100) ^ (u64(1) << bit))
+    expect decode_poll(usual, slot, poll.bytes()) fails :damaged
+    expect decode_reply(usual, slot, reply.bytes()) fails :damaged
+  }
+
+  for bit in 0..32 {
+    other = Settings { ..usual, link_id: usual.link_id ^ (u32(1) << bit) }
+    expect decode_poll(other, 100, poll.bytes()) fails :damaged
+    expect decode_reply(other, 100, reply.bytes()) fails :damaged
   }
 }
 
