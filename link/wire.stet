@@ -15,6 +15,8 @@
 // 18 are the link's id in 4, a byte each for the sample size, the channel count, the minimum map
 // size and the three rescue channels, and the slot's number in 8. So it also rejects a frame from
 // another link or slot, or from an end that's set up differently.
+part refusals
+
 import crc
 import ./channels { ChannelSet }
 import ./hop { Slot }

@@ -1,0 +1,162 @@
+// Proofs that certain frames are always refused, and not just with high probability. They all rest
+// on one fact: a CRC-32 shows any change that's confined to four bytes in a row.
+part of wire
+
+// A frame that's heard late, or played again, is never good in a second slot of the same 2^32.
+pub proof fn frame_has_one_slot(settings: Settings, slot: Slot, other: Slot, frame: [u8]) {
+  require slot >> 32 == other >> 32
+  require is_sealed(settings, slot, frame), is_sealed(settings, other, frame)
+
+  claim slot == other
+
+  ours = context_of(settings, slot)
+  theirs = context_of(settings, other)
+  start_shows(crc.crc32c_of(0, ours), crc.crc32c_of(0, theirs), frame[..frame.size - 4])
+  four_bytes_show(ours, theirs, 10)
+}
+
+// Links that share a clock never take each other's frames, even if only their ids differ.
+pub proof fn frame_has_one_link(settings: Settings, link_id: u32, slot: Slot, frame: [u8]) {
+  spec other = Settings { ..settings, link_id }
+
+  require is_sealed(settings, slot, frame), is_sealed(other, slot, frame)
+
+  claim link_id == settings.link_id
+
+  ours = context_of(settings, slot)
+  theirs = context_of(other, slot)
+  start_shows(crc.crc32c_of(0, ours), crc.crc32c_of(0, theirs), frame[..frame.size - 4])
+  four_bytes_show(ours, theirs, 0)
+}
+
+// A frame with one byte changed is never good, wherever that byte is.
+pub proof fn changed_byte_shows(settings: Settings, slot: Slot, frame: [u8], at: Int, byte: u8) {
+  require is_sealed(settings, slot, frame), 0 <= at < frame.size, byte != frame[at]
+
+  claim not is_sealed(settings, slot, frame.with_item_at(at, byte))
+
+  end = frame.size - 4
+  if at < end {
+    prove frame.with_item_at(at, byte)[..end] == frame[..end].with_item_at(at, byte)
+    crc.crc32c_shows_change(crc.crc32c_of(0, context_of(settings, slot)), frame[..end], at, byte)
+  } else {
+    prove frame.with_item_at(at, byte)[..end] == frame[..end]
+  }
+}
+
+// The same bytes never bring two checksums together.
+proof fn start_shows(a: u32, b: u32, data: [u8]) {
+  claim if crc.crc32c_of(a, data) == crc.crc32c_of(b, data) { a == b }
+
+  same_bytes_hide_nothing(~a, data, ~b, data, 0, data.size)
+}
+
+// Two strings with the same checksum can't differ in just four bytes in a row.
+proof fn four_bytes_show(a: [u8], b: [u8], at: Int) {
+  require 0 <= at, at + 4 <= a.size, a.size == b.size
+  require every i in 0..a.size { at <= i < at + 4 or a[i] == b[i] }
+  require crc.crc32c_of(0, a) == crc.crc32c_of(0, b)
+
+  claim a[at] == b[at]
+    and a[at + 1] == b[at + 1]
+    and a[at + 2] == b[at + 2]
+    and a[at + 3] == b[at + 3]
+
+  start = ~u32(0)
+  same_bytes_hide_nothing(start, a, start, b, 0, at)
+  same_bytes_hide_nothing(start, a, start, b, at + 4, a.size)
+  feeds_a_byte(start, a, at)
+  feeds_a_byte(start, a, at + 1)
+  feeds_a_byte(start, a, at + 2)
+  feeds_a_byte(start, a, at + 3)
+  feeds_a_byte(start, b, at)
+  feeds_a_byte(start, b, at + 1)
+  feeds_a_byte(start, b, at + 2)
+  feeds_a_byte(start, b, at + 3)
+  four_steps_show(
+    register(start, a, at),
+    [a[at], a[at + 1], a[at + 2], a[at + 3]],
+    [b[at], b[at + 1], b[at + 2], b[at + 3]],
+  )
+}
+
+// Two registers that are fed the same bytes are equal afterward just if they were before.
+proof fn same_bytes_hide_nothing(x: u32, a: [u8], y: u32, b: [u8], first: Int, end: Int) {
+  require 0 <= first <= end <= min(a.size, b.size)
+  require every i in first..end { a[i] == b[i] }
+  decreases end
+
+  claim (register(x, a, end) == register(y, b, end))
+    == (register(x, a, first) == register(y, b, first))
+
+  if first < end {
+    same_bytes_hide_nothing(x, a, y, b, first, end - 1)
+    feeds_a_byte(x, a, end - 1)
+    feeds_a_byte(y, b, end - 1)
+    step_back(register(x, a, end - 1), a[end - 1], register(y, b, end - 1), b[end - 1])
+  }
+}
+
+// Going back from equal registers, the difference grows by a byte at each step, until it meets the
+// equal registers at the start. So there was none.
+proof fn four_steps_show(start: u32, a: [u8; 4], b: [u8; 4]) {
+  spec a1 = step(start, a[0])
+  spec a2 = step(a1, a[1])
+  spec a3 = step(a2, a[2])
+  spec b1 = step(start, b[0])
+  spec b2 = step(b1, b[1])
+  spec b3 = step(b2, b[2])
+
+  require step(a3, a[3]) == step(b3, b[3])
+
+  claim a == b
+
+  step_back(a3, a[3], b3, b[3])
+  step_back(a2, a[2], b2, b[2])
+  step_back(a1, a[1], b1, b[1])
+  step_back(start, a[0], start, b[0])
+}
+
+// Registers that differ only in their low bytes differed in at most one more, a step earlier.
+proof fn step_back(x: u32, a: u8, y: u32, b: u8) {
+  spec before = x ^ y
+  spec after = step(x, a) ^ step(y, b)
+  claim (after == 0) == (step(x, a) == step(y, b))
+  claim if after == 0 { before < 1 << 8 } by bits
+  claim if after < 1 << 8 { before < 1 << 16 } by bits
+  claim if after < 1 << 16 { before < 1 << 24 } by bits
+  claim if after < 1 << 24 and x == y { a == b } by bits
+  claim if after == 0 and a == b { x == y } by bits
+
+  xor_shows_difference(step(x, a), step(y, b))
+}
+
+proof fn xor_shows_difference(x: u32, y: u32) { claim ((x ^ y) == 0) == (x == y) by bits }
+
+proof fn feeds_a_byte(start: u32, data: [u8], at: Int) {
+  require 0 <= at < data.size
+
+  claim register(start, data, at + 1) == step(register(start, data, at), data[at])
+}
+
+const polynomial: u32 = 0x82f6_3b78
+
+// The CRC's register after the first `count` bytes.
+spec fn register(start: u32, data: [u8], count: Int) -> u32 {
+  require count <= data.size
+
+  crc.Crc.register_after(start, polynomial, data, count)
+}
+
+// The register after one more byte. Its eight shifts are written out for the proofs by bits.
+spec fn step(before: u32, byte: u8) -> u32 {
+  opaque
+
+  claim result == crc.Crc.shift_bits(before ^ u32(byte), polynomial, 8) by {
+    unfold crc.Crc.shift_bits(before ^ u32(byte), polynomial, 8) 9
+  }
+
+  shift(shift(shift(shift(shift(shift(shift(shift(before ^ u32(byte)))))))))
+}
+
+spec fn shift(bits: u32) -> u32 { crc.Crc.shift_one_bit(bits, polynomial) }
