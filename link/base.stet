@@ -25,6 +25,11 @@ pub type Base {
 data SentPoll { slot: Slot, channel: Channel }
 
 pub fn Base.new(settings: Settings) -> Base {
+  claim result.settings == settings and result.wanted == 0 and result.free_slot == 0
+  claim result.scores.is_blank() and result.unanswered == none
+  claim every slot: Slot { result.map(slot) == settings.band() }
+  claim never allocates
+
   Base { settings, plan: Plan.first(settings), scores: Scores.new() }
 }
 
@@ -43,7 +48,11 @@ pub fn Base.channel(self, slot: Slot) -> Channel {
 }
 
 // Returns how many of the channel's last eight tries failed.
-pub fn Base.score(self, channel: Channel) -> Int { @scores.score(channel) }
+pub fn Base.score(self, channel: Channel) -> Int {
+  claim result == @scores.failures(channel) and 0 <= result <= 8
+
+  @scores.score(channel)
+}
 
 // Starts a slot, and returns the poll to send in it. Slots may be skipped, but not repeated. If the
 // poll before this one got no reply, that counts against its channel.
@@ -62,7 +71,23 @@ pub fn Base.poll(edit self, slot: Slot) -> Frame {
     @plan.next_map == @scores.revise(@settings, @plan.map) and @plan.switch_at == slot + 64
   }
 
-  claim @wanted == old @wanted
+  // No channel is retired while one that scores worse is kept.
+  claim every retired in 0..@settings.channel_count {
+    if slot >= old @plan.switch_at and @plan.map.has(retired) and not @plan.next_map.has(retired) {
+      every kept in 0..@settings.channel_count {
+        if @plan.next_map.has(kept) { @score(kept) <= @score(retired) }
+      }
+    }
+  }
+
+  // The only try that's scored is the poll before this one, and only if it got no reply.
+  claim match old @unanswered {
+    some(sent) => @scores.adds_failure(old @scores, sent.channel)
+    none => identical(@scores, old @scores)
+  }
+
+  claim @unanswered == SentPoll { slot, channel: @channel(slot) }
+  claim @wanted == old @wanted and @settings == old @settings
   claim terminates
   claim never allocates
 
@@ -84,7 +109,16 @@ pub fn Base.receive(edit self, frame: [u8]) -> Delivery fails Refusal {
   from frame
 
   claim if fails { identical(self, old self) }
-  claim @plan == old @plan
+  claim @plan == old @plan and @settings == old @settings
+
+  // Any reply that's taken is a success for its poll's channel, with or without samples or a gap.
+  claim if succeeds {
+    old @unanswered is some(sent)
+      and @scores.adds_success(old @scores, sent.channel)
+      and @unanswered == none
+  }
+
+  claim every channel in 0..64 { @score(channel) <= (old self).score(channel) }
 
   // The deliveries cover the stream with no hole and no overlap.
   claim if succeeds {

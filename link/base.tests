@@ -78,3 +78,88 @@ test "a channel that fails is retired 64 slots after the review that finds it" {
   expect base.map(review + 63).size() == 40 and base.map(review + 64).size() == 39
   expect headset.plan == base.plan
 }
+
+test "a reply is a success for its channel, whatever it carries" {
+  // The reply has no samples, or some, or a gap before them.
+  pushed = each(0, 1, 200)
+  settings = Settings { ..usual, channel_count: 1, min_map_size: 1, rescue_channels: [0, 0, 0] }
+  var base = Base.new(settings), headset = Headset.new(settings)
+  _ = base.poll(0)
+  for slot in 1..=8 {
+    push_samples(edit headset, pushed)
+    reply = reply_in(slot, edit base, edit headset)
+    expect base.score(0) == 1
+    expect (base.receive(reply.bytes()).lost > 0) == (pushed == 200)
+  }
+
+  // Those eight successes have pushed the failure out.
+  expect base.score(0) == 0
+  _ = base.poll(9)
+  expect base.score(0) == 0
+}
+
+test "an unanswered poll is one failure, which is counted at the next poll" {
+  next_slot = each(4, 5, 1000, 1 << 50)
+  var base = Base.new(usual)
+  _ = base.poll(3)
+  used = base.channel(3)
+  expect base.score(used) == 0
+  _ = base.poll(next_slot)
+  for channel in 0..64 { expect base.score(channel) == Int(channel == used) }
+}
+
+// What happens in a slot, or between two.
+type Turn = answered | answered_twice | after_a_gap | unanswered | damaged | skipped(u16)
+
+// The scores as README.md and NOTES.md give them. Each channel has a list of whether it failed.
+type Tally { tries: List<List<Bool>>, run: List<Int> = [] }
+
+fn Tally.add(edit self, channel: Channel, has_failed: Bool) {
+  if not (has_failed and @run.has(channel)) { @tries[channel].push(has_failed) }
+  if has_failed { @run.push(channel) } else { @run.clear() }
+}
+
+fn Tally.score(self, channel: Channel) -> Int {
+  @tries[channel].last_items(8).count(has_failed => has_failed)
+}
+
+test "the base's scores agree with a list of each channel's tries" (
+  link_id: u32,
+  turns: List<Turn>,
+) {
+  // One channel soon has more than eight tries, and 64 reach the ends of the tables.
+  count = each<u8>(1, 3, 64)
+  var slot = each(0, 1 << 55)
+  settings = Settings {
+    ..usual,
+    link_id,
+    channel_count: count,
+    min_map_size: 1,
+    rescue_channels: [0, count / 2, count - 1],
+  }
+
+  var base = Base.new(settings), headset = Headset.new(settings)
+  var tally = Tally { tries: List.filled_by(64, _ => List<Bool>()) }
+  var silent: Channel? = none
+  for turn in turns + turns + turns {
+    if turn is :skipped(slots) {
+      slot += slots
+      continue
+    }
+
+    push_samples(edit headset, if turn == :after_a_gap { 200 } else { 1 })
+    reply = reply_in(slot, edit base, edit headset)
+    if silent is some(channel) { tally.add(channel, true) }
+    silent = base.channel(slot)
+    if turn == :damaged { expect base.receive(reply.bytes()[1..]) fails :damaged }
+    if turn is :answered | :answered_twice | :after_a_gap {
+      _ = base.receive(reply.bytes())
+      tally.add(base.channel(slot), false)
+      silent = none
+    }
+
+    if turn == :answered_twice { expect base.receive(reply.bytes()) fails :unexpected }
+    for channel in 0..64 { expect base.score(channel) == tally.score(channel) }
+    slot += 1
+  }
+}

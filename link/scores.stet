@@ -15,11 +15,22 @@ pub type Scores {
   blamed: ChannelSet = ChannelSet {},
 }
 
-pub fn Scores.new() -> Scores { Scores {} }
+pub fn Scores.new() -> Scores {
+  claim result.is_blank()
 
-pub fn Scores.score(self, channel: Channel) -> Int { @histories[channel].count_ones() }
+  Scores {}
+}
+
+pub fn Scores.score(self, channel: Channel) -> Int {
+  claim result == @failures(channel)
+
+  @histories[channel].count_ones()
+}
 
 pub fn Scores.record_success(edit self, channel: Channel) {
+  claim @adds_success(old self, channel)
+  claim every other in 0..64 { @failures(other) <= (old self).failures(other) }
+
   @histories[channel] = @histories[channel] <<% 1
   @blamed = ChannelSet {}
 }
@@ -27,6 +38,8 @@ pub fn Scores.record_success(edit self, channel: Channel) {
 // A headset that's out of range fails on every channel, which says nothing about any of them. So an
 // unbroken run of failures, however long, counts only once against each channel.
 pub fn Scores.record_failure(edit self, channel: Channel) {
+  claim @adds_failure(old self, channel)
+
   if @blamed.has(channel) { return }
   @blamed.add(channel)
   @histories[channel] = (@histories[channel] <<% 1) | 1
@@ -121,4 +134,41 @@ fn Scores.best_outside(self, chosen: ChannelSet, settings: Settings, map: Channe
 
 fn Scores.cost(self, channel: Channel, map: ChannelSet) -> Int {
   2 * @score(channel) + Int(not map.has(channel))
+}
+
+// The claims describe the scores in these terms.
+
+// How many of the channel's last eight tries failed.
+pub spec fn Scores.failures(self, channel: Channel) -> Int { @histories[channel].count_ones() }
+
+// Nothing has failed yet.
+pub spec fn Scores.is_blank(self) -> Bool {
+  every channel in 0..64 { @histories[channel] == 0 and not @blamed.has(channel) }
+}
+
+// These are the earlier scores, after a success on one channel. That ends a run of failures.
+pub spec fn Scores.adds_success(self, earlier: Scores, tried: Channel) -> Bool {
+  every channel in 0..64 {
+    not @blamed.has(channel)
+      and @histories[channel]
+        == if channel == tried {
+          2 * Int(earlier.histories[channel]) % 256
+        } else {
+          Int(earlier.histories[channel])
+        }
+  }
+}
+
+// These are the earlier scores, after a failure on one channel. It counts if it's that channel's
+// first in this run of failures.
+pub spec fn Scores.adds_failure(self, earlier: Scores, tried: Channel) -> Bool {
+  every channel in 0..64 {
+    @blamed.has(channel) == (channel == tried or earlier.blamed.has(channel))
+      and @histories[channel]
+        == if channel == tried and not earlier.blamed.has(channel) {
+          (2 * Int(earlier.histories[channel]) + 1) % 256
+        } else {
+          Int(earlier.histories[channel])
+        }
+  }
 }
