@@ -59,6 +59,9 @@ pub fn Base.score(self, channel: Channel) -> Int {
 pub fn Base.poll(edit self, slot: Slot) -> Frame {
   require slot >= @free_slot
 
+  // No call returns for a slot that has been used or passed.
+  claim old @free_slot <= slot and @free_slot == slot + 1
+
   // No change takes effect without 64 slots' notice, and none is altered once it's announced.
   claim every later: Slot {
     if slot <= later < slot + 64 { @map(later) == (old self).map(later) }
@@ -109,7 +112,7 @@ pub fn Base.receive(edit self, frame: [u8]) -> Delivery fails Refusal {
   from frame
 
   claim if fails { identical(self, old self) }
-  claim @plan == old @plan and @settings == old @settings
+  claim @plan == old @plan and @settings == old @settings and @free_slot == old @free_slot
 
   // Any reply that's taken is a success for its poll's channel, with or without samples or a gap.
   claim if succeeds {
