@@ -75,6 +75,34 @@ pub fn one_poll_is_enough(edit base: Base, edit headset: Headset, slot: Slot) {
   _ = headset.answer(slot, poll.bytes())
 }
 
+// Runs a slot whose poll gets through, and then slots whose polls are all lost. The ends are on the
+// same channel in each, up to the announced switch and for 64 slots from it.
+pub fn ends_switch_together(
+  edit base: Base,
+  edit headset: Headset,
+  slot: Slot,
+  last: Slot,
+) -> ProofOnly<Bool> fails wire.Refusal {
+  require base.settings == headset.settings, base.free_slot <= slot <= last
+
+  claim if succeeds { result }
+
+  poll = base.poll(slot)
+  _ = headset.answer(slot, poll.bytes())
+  heard = headset.plan
+  for missed in slot + 1..last + 1 {
+    invariant base.free_slot == missed and base.settings == headset.settings
+    invariant if missed <= heard.switch_at { base.plan == heard }
+    invariant if heard.switch_at < missed <= heard.switch_at + 64 {
+      base.plan.map == heard.next_map and base.plan.switch_at == heard.switch_at + 64
+    }
+
+    _ = base.poll(missed)
+  }
+
+  proof_only(if last < heard.switch_at + 64 { headset.channel(last) == base.channel(last) })
+}
+
 // Runs a slot whose poll and reply both get through, whatever was lost before.
 pub fn gaps_are_exact(edit base: Base, edit headset: Headset, slot: Slot) -> ProofOnly<Bool> {
   require base.settings == headset.settings, slot >= base.free_slot

@@ -36,6 +36,7 @@ pub fn Base.new(settings: Settings) -> Base {
 // Returns the map for a slot, from the latest poll's on, as far as it has been decided.
 pub fn Base.map(self, slot: Slot) -> ChannelSet {
   claim result.size() >= @settings.min_map_size
+  claim result == if slot < @plan.switch_at { @plan.map } else { @plan.next_map }
 
   @plan.map_at(slot)
 }
@@ -43,6 +44,7 @@ pub fn Base.map(self, slot: Slot) -> ChannelSet {
 // Returns the channel on which to send this slot's poll, and then to listen for the reply.
 pub fn Base.channel(self, slot: Slot) -> Channel {
   claim result == channel_for(@settings, @map(slot), slot)
+  claim never allocates
 
   @plan.channel_at(@settings, slot)
 }

@@ -43,6 +43,8 @@ pub Delivery is Iterator {
       none => old @lost == 0 and old @samples.size < @sample_size
     }
 
+    claim never allocates
+
     first = @position
     if @lost > 0 {
       length = @lost

@@ -10,7 +10,8 @@ pub type Headset { pub readonly settings: Settings, pub readonly plan: Plan, que
   claim @plan.suits(@settings) and @queue.sample_size == @settings.sample_size
 
 pub fn Headset.new(settings: Settings) -> Headset {
-  claim result.sample_count() == 0 and result.oldest_queued() == 0
+  claim result.settings == settings and result.sample_count() == 0 and result.oldest_queued() == 0
+  claim every slot: Slot { result.map(slot) == settings.band() }
   claim never allocates
 
   Headset { settings, plan: Plan.first(settings), queue: Queue.new(settings.sample_size) }
@@ -23,7 +24,8 @@ pub fn Headset.push(edit self, sample: [u8]) {
 
   spec size = Int(old @settings.sample_size)
   spec start = (old self).sample_count() * size
-  claim @sample_count() == (old self).sample_count() + 1 and @plan == old @plan
+  claim @sample_count() == (old self).sample_count() + 1
+  claim @plan == old @plan and @settings == old @settings
   claim every at, byte in sample { @stream_byte(start + at) == byte }
 
   // Only the oldest sample can be dropped, and only when 256 bytes can't hold them all.
@@ -44,6 +46,7 @@ pub fn Headset.sample_count(self) -> Size { @queue.next }
 // Returns the map for this slot, as far as the headset has heard.
 pub fn Headset.map(self, slot: Slot) -> ChannelSet {
   claim result.size() >= @settings.min_map_size
+  claim result == if slot < @plan.switch_at { @plan.map } else { @plan.next_map }
 
   @plan.map_at(slot)
 }
@@ -59,6 +62,7 @@ pub fn Headset.channel(self, slot: Slot) -> Channel {
 // Takes what was heard in this slot, and returns the reply. If it fails, send nothing.
 pub fn Headset.answer(edit self, slot: Slot, frame: [u8]) -> Frame fails Refusal {
   claim if fails { identical(self, old self) }
+  claim @settings == old @settings and @sample_count() == (old self).sample_count()
   claim never panics
   claim never allocates
 
