@@ -92,6 +92,7 @@ pub fn Base.poll(edit self, slot: Slot) -> Frame {
   }
 
   claim @unanswered == SentPoll { slot, channel: @channel(slot) }
+  claim wire.is_poll(@settings, slot, result.bytes(), wire.Poll { wanted: @wanted, plan: @plan })
   claim @wanted == old @wanted and @settings == old @settings
   claim terminates
   claim never allocates
@@ -115,6 +116,18 @@ pub fn Base.receive(edit self, frame: [u8]) -> Delivery fails Refusal {
 
   claim if fails { identical(self, old self) }
   claim @plan == old @plan and @settings == old @settings and @free_slot == old @free_slot
+
+  // It takes just the replies to the latest poll that go on from the samples that it has.
+  claim succeeds
+    == (old @unanswered is some(sent)
+      and wire.is_reply(@settings, sent.slot, frame)
+      and old @wanted <= frame.load_le64(1)
+      and Int(frame.load_le64(1)) + (frame.size - 13) / @settings.sample_size <= 1 << 56)
+
+  claim if succeeds {
+    result.position + result.lost == frame.load_le64(1)
+      and result.samples == frame[9..frame.size - 4]
+  }
 
   // Any reply that's taken is a success for its poll's channel, with or without samples or a gap.
   claim if succeeds {

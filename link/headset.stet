@@ -63,6 +63,30 @@ pub fn Headset.channel(self, slot: Slot) -> Channel {
 pub fn Headset.answer(edit self, slot: Slot, frame: [u8]) -> Frame fails Refusal {
   claim if fails { identical(self, old self) }
   claim @settings == old @settings and @sample_count() == (old self).sample_count()
+  claim every at: Int { @stream_byte(at) == (old self).stream_byte(at) }
+
+  // It takes any poll that its base could have sent, and forgets only the samples that have
+  // arrived.
+  claim every poll: wire.Poll {
+    if wire.is_poll(@settings, slot, frame, poll) and poll.plan.suits(@settings) {
+      succeeds == (poll.wanted <= @sample_count())
+        and if succeeds {
+          @plan == poll.plan and @oldest_queued() == max((old self).oldest_queued(), poll.wanted)
+        }
+    }
+  }
+
+  // The reply has as many of the oldest samples as fit.
+  spec size = Int(old @settings.sample_size)
+  claim if succeeds {
+    wire.is_reply(@settings, slot, result.bytes())
+      and result.bytes().load_le64(1) == @oldest_queued()
+      and result.bytes().size == 13 + min(@sample_count() - @oldest_queued(), 64 / size) * size
+      and every at in 0..result.bytes().size - 13 {
+        result.bytes()[9 + at] == @stream_byte(@oldest_queued() * size + at)
+      }
+  }
+
   claim never panics
   claim never allocates
 

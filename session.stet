@@ -1,0 +1,70 @@
+// The law for a whole session's stream. This file is only here for its proofs.
+//
+// A Session can only be made and changed by the functions here, in any order. A frame that's
+// refused changes nothing, so it counts as lost.
+import ./link/base { Base }
+import ./link/headset { Headset }
+import ./link/hop { Slot }
+import ./link/settings { Settings }
+
+// `pushed` has the bytes of every sample so far. The first claim is what the laws in proved.stet
+// require, and the second says that the queue has the latest of those bytes.
+pub type Session { base: Base, headset: Headset, pushed: ProofOnly<List<u8>> }
+  claim @base.settings == @headset.settings and @base.wanted <= @headset.sample_count()
+  claim holds_end_of(@headset, @pushed)
+
+spec fn holds_end_of(headset: Headset, pushed: [u8]) -> Bool {
+  size = Int(headset.settings.sample_size)
+  pushed.size == headset.sample_count() * size
+    and every at in headset.oldest_queued() * size..pushed.size {
+      headset.stream_byte(at) == pushed[at]
+    }
+}
+
+pub fn Session.new(settings: Settings) -> Session {
+  Session { base: Base.new(settings), headset: Headset.new(settings), pushed: proof_only([]) }
+}
+
+pub fn Session.push(edit self, sample: [u8]) {
+  require sample.size == @headset.settings.sample_size
+
+  @headset.push(sample)
+  @pushed = proof_only(@pushed + sample)
+}
+
+pub fn Session.lose_poll(edit self, slot: Slot) {
+  require slot >= @base.free_slot
+
+  _ = @base.poll(slot)
+}
+
+pub fn Session.lose_reply(edit self, slot: Slot) {
+  require slot >= @base.free_slot
+
+  claim succeeds
+
+  poll = @base.poll(slot)
+  _ = @headset.answer(slot, poll.bytes())
+}
+
+// Whatever came before, each sample that's delivered has the bytes that were pushed under its
+// number.
+pub fn Session.deliver(edit self, slot: Slot) -> ProofOnly<Bool> {
+  require slot >= @base.free_slot
+
+  claim succeeds and result
+
+  spec size = Int(@base.settings.sample_size)
+  spec first = max(@base.wanted, @headset.oldest_queued())
+  spec count = min(@headset.sample_count() - first, 64 / size)
+
+  poll = @base.poll(slot)
+  reply = @headset.answer(slot, poll.bytes())
+  prove reply.bytes().load_le64(1) == first and reply.bytes().size == 13 + count * size
+
+  delivery = @base.receive(reply.bytes())
+  spec start = (delivery.position + delivery.lost) * size
+  prove start == first * size and delivery.samples.size == count * size
+  prove start + delivery.samples.size <= @pushed.size
+  proof_only(every at, byte in delivery.samples { byte == @pushed[start + at] })
+}
