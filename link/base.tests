@@ -1,3 +1,4 @@
+import crc
 import ./headset { Headset }
 import ./queue
 
@@ -62,6 +63,30 @@ test "a reply can't turn the stream back" {
   _ = base.poll(0)
   reply = wire.encode_reply(usual, 0, queue.Queue.new(2))
   expect base.receive(reply.bytes()) fails :malformed
+}
+
+// Returns a reply for slot 0, with one sample that has this number.
+fn reply_from(first: u64) -> List<u8> {
+  context = [u8(7), 0, 0, 0, 2, 40, 8, 0, 20, 39, 0, 0, 0, 0, 0, 0, 0, 0]
+  body = concat(["R", first.le_bytes(), "ab"])
+  concat([body, crc.crc32c(crc.crc32c(0, context), body).le_bytes()])
+}
+
+test "a reply can't run past the last sample's number" {
+  var base = Base.new(usual)
+  _ = base.poll(0)
+  expect base.receive(reply_from(1 << 56)) fails :malformed
+  expect base.receive(reply_from((1 << 56) - 1)).lost == (1 << 56) - 1
+  expect base.wanted == 1 << 56
+}
+
+test "a reply before any poll, or a second empty one, is unexpected" {
+  var base = Base.new(usual)
+  reply = wire.encode_reply(usual, 0, queue.Queue.new(2))
+  expect base.receive(reply.bytes()) fails :unexpected
+  _ = base.poll(0)
+  expect events(base.receive(reply.bytes())).is_empty()
+  expect base.receive(reply.bytes()) fails :unexpected
 }
 
 test "a channel that fails is retired 64 slots after the review that finds it" {

@@ -136,6 +136,23 @@ test "a reply is accepted only with up to 64 bytes of whole samples" {
   }
 }
 
+test "a reply whose sample's number is too large is refused" {
+  largest = u64(1) << 56
+  expect decode_reply(usual, 100, forged(concat(["R", largest.le_bytes()]))).first == largest
+  for first in [largest + 1, u64.max_value()] {
+    expect decode_reply(usual, 100, forged(concat(["R", first.le_bytes()]))) fails :malformed
+  }
+}
+
+test "each refusal says what went wrong" {
+  expect "{Refusal.damaged}" == "the frame is damaged, or belongs to another link or slot"
+  expect "{Refusal.malformed}"
+    == "the frame's checksum is right, but a partner couldn't have sent it"
+  expect "{Refusal.restarted}"
+    == "the base has samples that this headset never took, so both need a new link_id"
+  expect "{Refusal.unexpected}" == "no poll is waiting for a reply"
+}
+
 test "a base doesn't take its own poll for a reply" {
   settings = Settings { ..usual, sample_size: 1 }
   frame = encode_poll(settings, 100, example_poll())

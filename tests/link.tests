@@ -69,6 +69,26 @@ fn Rig.channels_in_use(self) -> List<Int> {
 
 fn span(first: Int, last: Int) -> List<Int> { List.filled_by(last - first + 1, i => first + i) }
 
+test "the example in README.md" {
+  settings = Settings { link_id: 7, sample_size: 2 }
+  var base = Base.new(settings), headset = Headset.new(settings), printed = List<Text>()
+  for slot in 0..400 {
+    headset.push(u16(slot).le_bytes())
+    poll = base.poll(slot)
+    if headset.channel(slot) != base.channel(slot) or 3 <= slot < 300 { continue }
+
+    reply = headset.answer(slot, poll.bytes())
+    for event in base.receive(reply.bytes()) {
+      match event {
+        :gap(first, length) => printed.push("lost {length} samples, from number {first}")
+        :sample(number, bytes) => if number < 3 { printed.push("got {bytes.load_le16(0)}") }
+      }
+    }
+  }
+
+  expect printed == ["got 0", "got 1", "got 2", "lost 170 samples, from number 3"]
+}
+
 test "a quiet lab loses nothing and retires nothing" {
   var rig = Rig.new(usual)
   expect rig.run(2000, samples_per_slot: 8) == 2000
@@ -89,6 +109,20 @@ test "jammed channels are retired, and come back once they clear" {
   rig.lab.set_loss(10, 29, 0.0)
   _ = rig.run(6 * 640 + 128)
   expect rig.channels_in_use() == span(0, 39)
+}
+
+test "a link learns on the widest band, however late in its session" {
+  var rig = Rig.new(Settings { ..usual, link_id: 0xffff_ffff, channel_count: 64 })
+
+  // The later runs pass 2^16 and 2^32, and come close to the last slot.
+  rig.slot = each(0, (1 << 16) - 500, (1 << 32) - 500, (1 << 56) - 10_000)
+  rig.lab.set_loss(44, 63, 1.0)
+  _ = rig.run(2000)
+  expect rig.channels_in_use() == span(0, 43)
+
+  rig.lab.set_loss(44, 63, 0.0)
+  _ = rig.run(6 * 1024 + 128)
+  expect rig.channels_in_use() == span(0, 63) and rig.lost == 0
 }
 
 test "when nearly all are jammed, the map keeps its minimum and the good channels" {
