@@ -62,6 +62,7 @@ pub fn Headset.channel(self, slot: Slot) -> Channel {
 // Takes what was heard in this slot, and returns the reply. If it fails, send nothing.
 pub fn Headset.answer(edit self, slot: Slot, frame: [u8]) -> Frame fails Refusal {
   claim if fails { identical(self, old self) }
+  claim if succeeds { wire.is_sealed(@settings, slot, frame) }
   claim @settings == old @settings and @sample_count() == (old self).sample_count()
   claim every at: Int { @stream_byte(at) == (old self).stream_byte(at) }
 

@@ -179,7 +179,7 @@ pub spec fn is_reply(settings: Settings, slot: Slot, frame: [u8]) -> Bool {
     and (frame.size - 13) % settings.sample_size == 0
 }
 
-spec fn is_sealed(settings: Settings, slot: Slot, frame: [u8]) -> Bool {
+pub spec fn is_sealed(settings: Settings, slot: Slot, frame: [u8]) -> Bool {
   4 <= frame.size <= 77
     and frame.load_le32(frame.size - 4) == checksum_of(settings, slot, frame[..frame.size - 4])
 }
