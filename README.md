@@ -53,20 +53,48 @@ A setting that's out of range, a sample of the wrong size or a poll that doesn't
 - **Changes.** Every 64 slots, the base chooses the map that will start 64 slots later. Each poll has both maps and the countdown.
 
 ## What's proved
-For all settings:
-- Two ends with the same settings, map and slot pick the same channel. Outside rescue and probe slots, it's in the map.
-- Neither end's map is ever below the minimum size, whatever frames it hears.
-- A review never retires a channel while keeping one that scores worse, and keeps a spoiled one only to reach the minimum. Working out the scores from the replies is only tested.
-- A change is decided 64 slots before it takes effect, and isn't altered after that. A headset that hears any one poll from its base then has the base's plan.
-- Whatever their maps, both ends are on each rescue channel together once in any 48 slots. They're on each of the band's channels once in any 16 × `channel_count` slots.
-- When a poll and its reply get through undamaged, the gap is exactly the samples that the base never got and the headset no longer has, and the samples after it are the queued ones, byte for byte. Deliveries never overlap or leave a hole. An unacknowledged sample is dropped only when the queue is full.
-- No frame can make an end panic, and a refused frame changes nothing.
-- Pushing, polling, answering and receiving never allocate.
+These hold for all settings.
 
-The laws that involve both ends are in proved.stet.
+**Channels**
+- Two ends with the same settings, map and slot pick the same channel. Outside rescue and probe slots, it's in the map.
+- That channel is the one that the definition in link/hop.stet gives, so any two versions that keep to the definition agree.
+- Whatever their maps, both ends are on each rescue channel together at least once in any 48 slots. They're on each of the band's channels at least once in any 16 × `channel_count` slots.
+
+**Scores and maps**
+- `score` is the number of failures in the channel's last 8 tries. A reply that's taken is a success for its poll's channel, with or without a gap. A poll that got none is a failure when the next is sent, unless its channel has already failed since the last success on any channel. Nothing else changes a score.
+- A review never retires a channel while keeping one that scores worse, and keeps a spoiled one only to reach the minimum. It keeps every channel of the map that scores under 5, and brings back every one that scores 2 or less.
+- Neither end's map is ever below the minimum size, whatever frames it hears.
+- A change is decided 64 slots before it takes effect, and isn't altered after that.
+- A headset that hears any one poll from its base then has the base's plan. If the base goes on polling in every slot and the headset hears no more, they're still on the same channel up to the announced switch, and for 64 slots from it.
+
+**Samples**
+- When a poll and its reply get through undamaged, both are taken. The gap is exactly the samples that the base never got and the headset no longer has. Deliveries never overlap or leave a hole.
+- After any mix of pushes, lost polls and lost replies, each sample that's delivered has the bytes that were pushed under its number.
+- An unacknowledged sample is dropped only when the queue is full.
+
+**Frames**
+- Frames have the layout in link/wire.stet. Their checksum covers the settings, the slot's whole number and every other byte, and neither end takes a frame whose checksum is wrong.
+- A good frame is always refused if one of its bytes has changed, if it's heard on a link that differs only in `link_id`, or if it's heard in another slot of the same block of 2^32. A block of 1 ms slots lasts 49 days.
+- No frame can make an end panic, and a refused frame changes nothing.
+- Making an end, asking for its channel, pushing, polling, answering, receiving and stepping through a delivery never allocate.
+
+The laws that span several calls are in proved.stet, session.stet and link/refusals.stet.
+
+### Where the proofs stop
+- The laws about both ends take two that were made from the same settings, haven't restarted, and are given the same slot numbers.
+- The laws about samples take it that a frame arrives whole or is refused. Damage to several bytes gets past a 32-bit checksum about once in four billion times, and a forger always can.
+- They say what happens when a frame gets through, and not that one ever will.
+- The hop sequence and the frames are proved against definitions in this package. Only the tests' known answers would notice a change to both the code and its definition.
+
+## What's checked at run time
+Each of these mistakes panics, and is tested to: a setting that's out of range, a sample of the wrong size, and a poll for a slot that has been used or passed. It's proved that such a poll never returns.
+
+Slots and samples are numbered from 0 to 2^56, and going outside that range panics too. No test does so.
 
 ## What's only tested
 - That the link learns: jammed channels are retired, cleared ones come back, and an outage leaves the map alone.
-- That damaged frames are refused. A 32-bit checksum lets about one in four billion of the badly damaged ones through.
-- That hops are spread evenly, the headset's size, and the simulated lab.
+- That a tie between channels goes to the one in the map, and then to the lowest.
+- That a frame is refused if it's cut short, or if another of the two ends' settings differs. Also which refusal a frame gets.
+- That the hop sequence and the frames' bytes match answers that a separate program worked out.
+- That hops are spread evenly, the headset's size, the example above, and the simulated lab.
 - Whole runs, with generated settings and interference, in which every sample has to arrive or be in a gap.
