@@ -91,7 +91,6 @@ pub fn ends_switch_together(
   _ = headset.answer(slot, poll.bytes())
   heard = headset.plan
   for missed in slot + 1..last + 1 {
-    invariant base.free_slot == missed and base.settings == headset.settings
     invariant if missed <= heard.switch_at { base.plan == heard }
     invariant if heard.switch_at < missed <= heard.switch_at + 64 {
       base.plan.map == heard.next_map and base.plan.switch_at == heard.switch_at + 64

@@ -37,10 +37,7 @@ pub proof fn changed_byte_shows(settings: Settings, slot: Slot, frame: [u8], at:
 
   end = frame.size - 4
   if at < end {
-    prove frame.with_item_at(at, byte)[..end] == frame[..end].with_item_at(at, byte)
     crc.crc32c_shows_change(crc.crc32c_of(0, context_of(settings, slot)), frame[..end], at, byte)
-  } else {
-    prove frame.with_item_at(at, byte)[..end] == frame[..end]
   }
 }
 
@@ -91,8 +88,6 @@ proof fn same_bytes_hide_nothing(x: u32, a: [u8], y: u32, b: [u8], first: Int, e
 
   if first < end {
     same_bytes_hide_nothing(x, a, y, b, first, end - 1)
-    feeds_a_byte(x, a, end - 1)
-    feeds_a_byte(y, b, end - 1)
     step_back(register(x, a, end - 1), a[end - 1], register(y, b, end - 1), b[end - 1])
   }
 }

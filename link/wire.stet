@@ -154,7 +154,6 @@ fn checksum(settings: Settings, slot: Slot, body: [u8]) -> u32 {
   context[6] = settings.min_map_size
   context[7..10].copy_from(settings.rescue_channels)
   context.store_le64(10, u64(slot))
-  prove context[..] == context_of(settings, slot)
   crc.crc32c(crc.crc32c(0, context), body)
 }
 
