@@ -87,9 +87,9 @@ The laws that span several calls are in proved.stet, session.stet and link/refus
 - The hop sequence and the frames are proved against definitions in this package. Only the tests' known answers would notice a change to both the code and its definition.
 
 ## What's checked at run time
-Each of these mistakes panics, and is tested to: a setting that's out of range, a sample of the wrong size, and a poll for a slot that has been used or passed. It's proved that such a poll never returns.
+Each of these mistakes panics, and is tested to: a setting that's out of range, a sample of the wrong size, a slot's number outside 0 to 2^56, and a poll for a slot that has been used or passed. It's proved that such a poll never returns.
 
-Slots and samples are numbered from 0 to 2^56, and going outside that range panics too. No test does so.
+Pushing more than 2^56 samples panics too, which no test tries.
 
 ## What's only tested
 - That the link learns: jammed channels are retired, cleared ones come back, and an outage leaves the map alone.

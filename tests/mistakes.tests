@@ -29,6 +29,15 @@ test "a poll has to move on to a later slot" {
   }
 }
 
+test "a slot's number has to be from 0 to 2^56" {
+  for slot in [-1, 0, 1 << 56, (1 << 56) + 1] {
+    expect panics(() => {
+      var base = Base.new(usual)
+      _ = base.poll(slot)
+    }) == (slot < 0 or slot > 1 << 56)
+  }
+}
+
 test "a sample has to be of the agreed size" {
   for size in [0, 1, 2, 3, 4, 33] {
     expect panics(() => {
