@@ -7,11 +7,23 @@ import ./link/headset { Headset }
 import ./link/hop { Slot }
 import ./link/settings { Settings }
 
-// `pushed` has the bytes of every sample so far. The first claim is what the laws in proved.stet
-// require, and the second says that the queue has the latest of those bytes.
-pub type Session { base: Base, headset: Headset, pushed: ProofOnly<List<u8>> }
-  claim @base.settings == @headset.settings and @base.wanted <= @headset.sample_count()
-  claim holds_end_of(@headset, @pushed)
+pub type Session {
+  base: Base,
+  headset: Headset,
+
+  // The bytes of every sample that this headset has taken.
+  pushed: ProofOnly<List<u8>>,
+
+  // How many of those samples this base has delivered or reported in a gap.
+  covered: ProofOnly<Size>,
+
+  // Whether the base has samples from before the headset restarted.
+  is_stale: ProofOnly<Bool>,
+}
+  claim @base.settings == @headset.settings and holds_end_of(@headset, @pushed)
+  claim if not @is_stale {
+    @base.wanted == @covered and @base.wanted <= @headset.sample_count()
+  }
 
 spec fn holds_end_of(headset: Headset, pushed: [u8]) -> Bool {
   size = Int(headset.settings.sample_size)
@@ -22,7 +34,20 @@ spec fn holds_end_of(headset: Headset, pushed: [u8]) -> Bool {
 }
 
 pub fn Session.new(settings: Settings) -> Session {
-  Session { base: Base.new(settings), headset: Headset.new(settings), pushed: proof_only([]) }
+  Session {
+    base: Base.new(settings),
+    headset: Headset.new(settings),
+    pushed: proof_only([]),
+    covered: proof_only(0),
+    is_stale: proof_only(false),
+  }
+}
+
+pub fn Session.restart_headset(edit self) {
+  @headset = Headset.new(@base.settings)
+  @pushed = proof_only([])
+  @covered = proof_only(0)
+  @is_stale = proof_only(@base.wanted > 0)
 }
 
 pub fn Session.push(edit self, sample: [u8]) {
@@ -41,18 +66,20 @@ pub fn Session.lose_poll(edit self, slot: Slot) {
 pub fn Session.lose_reply(edit self, slot: Slot) {
   require slot >= @base.free_slot
 
-  claim succeeds
+  claim succeeds == not old @is_stale
 
   poll = @base.poll(slot)
   _ = @headset.answer(slot, poll.bytes())
 }
 
-// Whatever came before, each sample that's delivered has the bytes that were pushed under its
-// number.
+// Whatever came before, a delivery starts at the first sample that hasn't been delivered or put in
+// a gap, and each sample has the bytes that were pushed under its number. A stale base gets
+// nothing.
 pub fn Session.deliver(edit self, slot: Slot) -> ProofOnly<Bool> {
   require slot >= @base.free_slot
 
-  claim succeeds and result
+  claim succeeds == not old @is_stale
+  claim if succeeds { result }
 
   spec size = Int(@base.settings.sample_size)
   spec first = max(@base.wanted, @headset.oldest_queued())
@@ -66,5 +93,11 @@ pub fn Session.deliver(edit self, slot: Slot) -> ProofOnly<Bool> {
   spec start = (delivery.position + delivery.lost) * size
   prove start == first * size and delivery.samples.size == count * size
   prove start + delivery.samples.size <= @pushed.size
-  proof_only(every at, byte in delivery.samples { byte == @pushed[start + at] })
+
+  spec covered = @covered
+  @covered = proof_only(delivery.position + delivery.lost + count)
+  proof_only(
+    delivery.position == covered
+      and every at, byte in delivery.samples { byte == @pushed[start + at] },
+  )
 }
