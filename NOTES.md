@@ -22,4 +22,4 @@
 - A rescue channel can be retired from the map like any other. It's still used in its rescue slots.
 - The base switches maps at the announced slot even if the headset never answered.
 - A gap is reported with the next reply that gets through, so none is reported if the headset never comes back.
-- A headset refuses a poll, as `:restarted`, if the base has samples that it never took. That can't catch every restart under an old `link_id`.
+- A headset refuses a poll, as `:restarted`, if the base has samples that it never sent. If it restarts before the base has any, the stream begins with its first sample after the restart.

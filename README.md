@@ -70,6 +70,7 @@ These hold for all settings.
 **Samples**
 - When a poll and its reply get through undamaged, both are taken. The gap is exactly the samples that the base never got and the headset no longer has. Deliveries never overlap or leave a hole.
 - After any mix of pushes, lost polls and lost replies, each sample that's delivered has the bytes that were pushed under its number.
+- A headset that restarts under its old `link_id` never answers a base that has its earlier samples, so two recordings are never spliced.
 - An unacknowledged sample is dropped only when the queue is full.
 
 **Frames**
@@ -81,7 +82,7 @@ These hold for all settings.
 The laws that span several calls are in proved.stet, session.stet and link/refusals.stet.
 
 ### Where the proofs stop
-- The laws about both ends take two that were made from the same settings, haven't restarted, and are given the same slot numbers.
+- The laws about both ends take two that were made from the same settings and are given the same slot numbers. Unless they say otherwise, neither has restarted.
 - The laws about samples take it that a frame arrives whole or is refused. Damage to several bytes gets past a 32-bit checksum about once in four billion times, and a forger always can.
 - They say what happens when a frame gets through, and not that one ever will.
 - The hop sequence and the frames are proved against definitions in this package. Only the tests' known answers would notice a change to both the code and its definition.

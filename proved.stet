@@ -62,7 +62,7 @@ pub proof fn every_channel_is_tested_again(settings: Settings, start: Slot, chan
 // have the same plan, and so switch maps in the same slot.
 pub fn one_poll_is_enough(edit base: Base, edit headset: Headset, slot: Slot) {
   require base.settings == headset.settings, slot >= base.free_slot
-  require base.wanted <= headset.sample_count()
+  require base.wanted <= headset.first_unsent
 
   claim succeeds and headset.plan == base.plan
 
@@ -105,10 +105,10 @@ pub fn ends_switch_together(
 // Runs a slot whose poll and reply both get through, whatever was lost before.
 pub fn gaps_are_exact(edit base: Base, edit headset: Headset, slot: Slot) -> ProofOnly<Bool> {
   require base.settings == headset.settings, slot >= base.free_slot
-  require base.wanted <= headset.sample_count()
+  require base.wanted <= headset.first_unsent
 
   claim succeeds and result
-  claim base.wanted <= headset.sample_count()
+  claim base.wanted <= headset.first_unsent
 
   spec before = headset
   spec wanted = base.wanted

@@ -21,9 +21,10 @@ pub type Session {
   is_stale: ProofOnly<Bool>,
 }
   claim @base.settings == @headset.settings and holds_end_of(@headset, @pushed)
-  claim if not @is_stale {
-    @base.wanted == @covered and @base.wanted <= @headset.sample_count()
-  }
+  claim if @is_stale { @base.wanted > 0 and @headset.first_unsent == 0 }
+
+  // This is what the laws in proved.stet require.
+  claim @is_stale or @base.wanted == @covered and @base.wanted <= @headset.first_unsent
 
 spec fn holds_end_of(headset: Headset, pushed: [u8]) -> Bool {
   size = Int(headset.settings.sample_size)

@@ -2,15 +2,24 @@
 import ./channels { Channel, ChannelSet }
 import ./hop { Slot, channel_for }
 import ./plan { Plan }
-import ./queue { Queue }
+import ./queue { Queue, SampleNumber }
 import ./settings { Settings }
 import ./wire { Frame, Refusal }
 
-pub type Headset { pub readonly settings: Settings, pub readonly plan: Plan, queue: Queue }
+pub type Headset {
+  pub readonly settings: Settings,
+  pub readonly plan: Plan,
+  queue: Queue,
+
+  // No reply has had this sample or a later one, so its own base can't be further on than this.
+  pub readonly first_unsent: SampleNumber = 0,
+}
   claim @plan.suits(@settings) and @queue.sample_size == @settings.sample_size
+  claim @first_unsent <= @queue.next
 
 pub fn Headset.new(settings: Settings) -> Headset {
   claim result.settings == settings and result.sample_count() == 0 and result.oldest_queued() == 0
+  claim result.first_unsent == 0
   claim every slot: Slot { result.map(slot) == settings.band() }
   claim never allocates
 
@@ -25,7 +34,7 @@ pub fn Headset.push(edit self, sample: [u8]) {
   spec size = Int(old @settings.sample_size)
   spec start = (old self).sample_count() * size
   claim @sample_count() == (old self).sample_count() + 1
-  claim @plan == old @plan and @settings == old @settings
+  claim @plan == old @plan and @settings == old @settings and @first_unsent == old @first_unsent
   claim every at, byte in sample { @stream_byte(start + at) == byte }
 
   // Only the oldest sample can be dropped, and only when 256 bytes can't hold them all.
@@ -70,7 +79,7 @@ pub fn Headset.answer(edit self, slot: Slot, frame: [u8]) -> Frame fails Refusal
   // arrived.
   claim every poll: wire.Poll {
     if wire.is_poll(@settings, slot, frame, poll) and poll.plan.suits(@settings) {
-      succeeds == (poll.wanted <= @sample_count())
+      succeeds == (poll.wanted <= old @first_unsent)
         and if succeeds {
           @plan == poll.plan and @oldest_queued() == max((old self).oldest_queued(), poll.wanted)
         }
@@ -88,13 +97,19 @@ pub fn Headset.answer(edit self, slot: Slot, frame: [u8]) -> Frame fails Refusal
       }
   }
 
+  // Only samples that go out in a reply can be acknowledged later.
+  claim if succeeds {
+    (@first_unsent - @oldest_queued()) * size == result.bytes().size - 13
+  }
+
   claim never panics
   claim never allocates
 
   poll = wire.decode_poll(@settings, slot, frame)
-  if poll.wanted > @queue.next { fail :restarted }
+  if poll.wanted > @first_unsent { fail :restarted }
   @plan = poll.plan
   @queue.acknowledge(poll.wanted)
+  @first_unsent = wire.reply_end(@queue)
   wire.encode_reply(@settings, slot, @queue)
 }
 

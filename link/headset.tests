@@ -34,6 +34,17 @@ test "a headset that has restarted refuses its old base" {
   expect headset.map(64) == usual.band()
 }
 
+test "a sample that's queued but has never been sent can't be acknowledged" {
+  var headset = Headset.new(usual)
+  for _ in 0..40 { headset.push([1, 2]) }
+
+  // The reply has room for 32 of them.
+  _ = headset.answer(0, poll(0, 0).bytes())
+  expect headset.answer(1, poll(1, 33).bytes()) fails :restarted
+  _ = headset.answer(2, poll(2, 32).bytes())
+  expect headset.first_unsent == 40
+}
+
 test "the headset's whole state fits in 384 bytes" {
   expect bytes.memory_size(Headset.new(usual)) is some(size) and size <= 384
 }

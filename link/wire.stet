@@ -38,7 +38,7 @@ Refusal is Shown {
     match self {
       :damaged => "the frame is damaged, or belongs to another link or slot"
       :malformed => "the frame's checksum is right, but a partner couldn't have sent it"
-      :restarted => "the base has samples that this headset never took, so both need a new link_id"
+      :restarted => "the base has samples that this headset never sent, so both need a new link_id"
       :unexpected => "no poll is waiting for a reply"
     }
   }
@@ -107,6 +107,11 @@ pub fn encode_reply(settings: Settings, slot: Slot, queue: Queue) -> Frame {
   buffer.store_le64(1, u64(queue.oldest))
   payload_size = queue.peek(edit buffer[reply_header_size..reply_header_size + max_payload])
   seal(settings, slot, buffer, reply_header_size + payload_size)
+}
+
+// Returns the number of the first sample that a reply from this queue leaves out.
+pub fn reply_end(queue: Queue) -> SampleNumber {
+  min(queue.next, queue.oldest + max_payload / queue.sample_size)
 }
 
 pub fn decode_reply(settings: Settings, slot: Slot, frame: [u8]) -> Reply fails Refusal {

@@ -149,7 +149,7 @@ test "each refusal says what went wrong" {
   expect "{Refusal.malformed}"
     == "the frame's checksum is right, but a partner couldn't have sent it"
   expect "{Refusal.restarted}"
-    == "the base has samples that this headset never took, so both need a new link_id"
+    == "the base has samples that this headset never sent, so both need a new link_id"
   expect "{Refusal.unexpected}" == "no poll is waiting for a reply"
 }
 
