@@ -69,7 +69,7 @@ These hold for all settings.
 
 **Samples**
 - When a poll and its reply get through undamaged, both are taken. The gap is exactly the samples that the base never got and the headset no longer has. Deliveries never overlap or leave a hole.
-- After any mix of pushes, lost polls and lost replies, each sample that's delivered has the bytes that were pushed under its number.
+- After any mix of pushes, lost polls, lost replies and restarts, each sample that's delivered has the bytes that were pushed under its number. Each delivery starts at the first of the headset's samples that this base hasn't delivered or put in a gap.
 - A headset that restarts under its old `link_id` never answers a base that has its earlier samples, so two recordings are never spliced.
 - An unacknowledged sample is dropped only when the queue is full.
 

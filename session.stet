@@ -51,6 +51,13 @@ pub fn Session.restart_headset(edit self) {
   @is_stale = proof_only(@base.wanted > 0)
 }
 
+// The new base has been told of no samples, so its first gap includes those that the old one got.
+pub fn Session.restart_base(edit self) {
+  @base = Base.new(@base.settings)
+  @covered = proof_only(0)
+  @is_stale = proof_only(false)
+}
+
 pub fn Session.push(edit self, sample: [u8]) {
   require sample.size == @headset.settings.sample_size
 

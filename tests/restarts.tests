@@ -30,3 +30,26 @@ test "a headset that has restarted goes on refusing its old base, however many s
     expect exchange(slot, edit base, edit headset) fails :restarted
   }
 }
+
+test "a headset that restarts before its base has any samples begins the stream afresh" {
+  var base = Base.new(usual), headset = Headset.new(usual)
+  expect exchange(0, edit base, edit headset).is_empty()
+  headset.push("a0")
+
+  headset = Headset.new(usual)
+  headset.push("b0")
+  expect exchange(1, edit base, edit headset) == ["0 is b0"]
+}
+
+test "a base that has restarted keeps the samples' numbers, and reports the earlier ones as a gap" {
+  var base = Base.new(usual), headset = Headset.new(usual)
+  for slot, sample in ["a0", "a1", "a2"] {
+    headset.push(sample)
+    expect exchange(slot, edit base, edit headset) == ["{slot} is {sample}"]
+  }
+
+  // The headset hadn't yet heard that the last one arrived.
+  base = Base.new(usual)
+  headset.push("a3")
+  expect exchange(3, edit base, edit headset) == ["2 lost from 0", "2 is a2", "3 is a3"]
+}
