@@ -76,6 +76,7 @@ These hold for all settings.
 **Frames**
 - Frames have the layout in link/wire.stet. Their checksum covers the settings, the slot's whole number and every other byte, and neither end takes a frame whose checksum is wrong.
 - A good frame is always refused if one of its bytes has changed, if it's heard on a link that differs only in `link_id`, or if it's heard in another slot of the same block of 2^32. A block of 1 ms slots lasts 49 days.
+- A headset answers nothing but a poll, and a base takes nothing but a reply.
 - No frame can make an end panic, and a refused frame changes nothing.
 - Making an end, asking for its channel, pushing, polling, answering, receiving and stepping through a delivery never allocate.
 

@@ -71,12 +71,21 @@ pub fn Headset.channel(self, slot: Slot) -> Channel {
 // Takes what was heard in this slot, and returns the reply. If it fails, send nothing.
 pub fn Headset.answer(edit self, slot: Slot, frame: [u8]) -> Frame fails Refusal {
   claim if fails { identical(self, old self) }
-  claim if succeeds { wire.is_sealed(@settings, slot, frame) }
   claim @settings == old @settings and @sample_count() == (old self).sample_count()
   claim every at: Int { @stream_byte(at) == (old self).stream_byte(at) }
 
-  // It takes any poll that its base could have sent, and forgets only the samples that have
-  // arrived.
+  // It answers nothing but a poll for this slot, and forgets only what that poll acknowledges.
+  claim if succeeds {
+    frame.size == 30
+      and frame.load_le64(1) <= old @first_unsent
+      and @oldest_queued() == max((old self).oldest_queued(), Int(frame.load_le64(1)))
+      and wire.is_poll(@settings, slot, frame, wire.Poll {
+        wanted: Int(frame.load_le64(1)),
+        plan: @plan,
+      })
+  }
+
+  // It takes any poll that its base could have sent.
   claim every poll: wire.Poll {
     if wire.is_poll(@settings, slot, frame, poll) and poll.plan.suits(@settings) {
       succeeds == (poll.wanted <= old @first_unsent)

@@ -45,6 +45,22 @@ test "a sample that's queued but has never been sent can't be acknowledged" {
   expect headset.first_unsent == 40
 }
 
+test "a frame with a good checksum is refused unless it's a poll that suits the settings" {
+  var headset = Headset.new(usual)
+  headset.push([1, 2])
+  own_reply = headset.answer(0, poll(0, 0).bytes())
+  too_small = Plan { map: usual.band(), next_map: ChannelSet { bits: 1 }, switch_at: 64 }
+  frame = each(
+    own_reply,
+    wire.encode_reply(usual, 0, Queue.new(2)),
+    wire.encode_poll(usual, 0, wire.Poll { wanted: 1, plan: too_small }),
+  )
+
+  before = headset
+  expect headset.answer(0, frame.bytes()) fails :malformed
+  expect headset.plan == before.plan and headset.queue.oldest == 0
+}
+
 test "the headset's whole state fits in 384 bytes" {
   expect bytes.memory_size(Headset.new(usual)) is some(size) and size <= 384
 }
