@@ -62,7 +62,8 @@ These hold for all settings.
 
 **Scores and maps**
 - `score` is the number of failures in the channel's last 8 tries. A reply that's taken is a success for its poll's channel, with or without a gap. A poll that got none is a failure when the next is sent, unless its channel has already failed since the last success on any channel. Nothing else changes a score.
-- A review never retires a channel while keeping one that scores worse, and keeps a spoiled one only to reach the minimum. It keeps every channel of the map that scores under 5, and brings back every one that scores 2 or less.
+- A review never retires a channel while keeping one that scores worse. It keeps every channel of the map that scores under 5, and brings back every one that scores 2 or less.
+- Any other channel is in the new map only to reach the minimum, and scores no worse than any that's left out.
 - Neither end's map is ever below the minimum size, whatever frames it hears.
 - A change is decided 64 slots before it takes effect, and isn't altered after that.
 - A headset that hears any one poll from its base then has the base's plan. If the base goes on polling in every slot and the headset hears no more, they're still on the same channel up to the announced switch, and for 64 slots from it.
