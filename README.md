@@ -78,7 +78,7 @@ These hold for all settings.
 - Frames have the layout in link/wire.stet. Their checksum covers the settings, the slot's whole number and every other byte, and neither end takes a frame whose checksum is wrong.
 - A good frame is always refused if one of its bytes has changed, if it's heard on a link that differs only in `link_id`, or if it's heard in another slot of the same block of 2^32. A block of 1 ms slots lasts 49 days.
 - A headset answers nothing but a poll, and a base takes nothing but a reply.
-- No frame can make an end panic, and a refused frame changes nothing.
+- No frame can make an end panic, either then or when it next gives a channel, polls or steps through the delivery. A refused frame changes nothing.
 - Making an end, asking for its channel, pushing, polling, answering, receiving and stepping through a delivery never allocate.
 
 The laws that span several calls are in proved.stet, session.stet and link/refusals.stet.
@@ -92,7 +92,7 @@ The laws that span several calls are in proved.stet, session.stet and link/refus
 ## What's checked at run time
 Each of these mistakes panics, and is tested to: a setting that's out of range, a sample of the wrong size, a slot's number outside 0 to 2^56, and a poll for a slot that has been used or passed. It's proved that such a poll never returns.
 
-Pushing more than 2^56 samples panics too, which no test tries.
+Pushing more than 2^56 samples is tested to panic too.
 
 ## What's only tested
 - That the link learns: jammed channels are retired, cleared ones come back, and an outage leaves the map alone.

@@ -44,6 +44,7 @@ pub fn Base.map(self, slot: Slot) -> ChannelSet {
 // Returns the channel on which to send this slot's poll, and then to listen for the reply.
 pub fn Base.channel(self, slot: Slot) -> Channel {
   claim result == channel_for(@settings, @map(slot), slot)
+  claim never panics
   claim never allocates
 
   @plan.channel_at(@settings, slot)
@@ -95,6 +96,7 @@ pub fn Base.poll(edit self, slot: Slot) -> Frame {
   claim wire.is_poll(@settings, slot, result.bytes(), wire.Poll { wanted: @wanted, plan: @plan })
   claim @wanted == old @wanted and @settings == old @settings
   claim terminates
+  claim never panics
   claim never allocates
 
   if @unanswered is some(sent) { @scores.record_failure(sent.channel) }

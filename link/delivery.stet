@@ -43,6 +43,7 @@ pub Delivery is Iterator {
       none => old @lost == 0 and old @samples.size < @sample_size
     }
 
+    claim never panics
     claim never allocates
 
     first = @position

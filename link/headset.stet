@@ -63,6 +63,7 @@ pub fn Headset.map(self, slot: Slot) -> ChannelSet {
 // Returns the channel on which to listen for this slot's poll, and then to reply.
 pub fn Headset.channel(self, slot: Slot) -> Channel {
   claim result == channel_for(@settings, @map(slot), slot)
+  claim never panics
   claim never allocates
 
   @plan.channel_at(@settings, slot)

@@ -1,4 +1,6 @@
 import random
+import sim
+import tasks
 
 type SampleSize = u8 where 1 <= it <= 32
 type Step = push(u8) | acknowledge(u8) | peek(u8)
@@ -49,4 +51,18 @@ test "acknowledging samples that were already dropped changes nothing" {
   for _ in 0..20 { queue.push([u8(0); 32]) }
   queue.acknowledge(3)
   expect queue.oldest == 12
+}
+
+test "it takes 2^56 samples, and panics rather than lose count" {
+  var queue = Queue { ..Queue.new(32), oldest: (1 << 56) - 1, next: (1 << 56) - 1 }
+  var output = [u8(0); 32]
+  queue.push([u8(7); 32])
+  expect queue.next == 1 << 56 and queue.peek(edit output) == 32 and output == [u8(7); 32]
+
+  full = queue
+  sim.allow_panics(1)
+  expect tasks.isolated(() => {
+    var again = copy full
+    again.push([u8(8); 32])
+  }) fails tasks.StopReport { reason: :panic, .. }
 }
