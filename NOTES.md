@@ -4,6 +4,7 @@
 - **Who keeps the two slot counters equal?** SPEC.md takes a shared counter for granted. Here the caller passes the slot's number to both ends. Rescue mends a missed map, and not a clock that has slipped.
 - **Must a link survive a restart of the headset?** A headset that has lost its count can't say how many samples are missing. Here a restart begins a new session, with a new `link_id` at both ends.
 - **Should a base that restarts under its old `link_id` be refused?** Here the headset answers it, and the samples keep their numbers. But the new base reports what the old one got as a gap from 0, and may deliver the last few again. The alternative is for the headset to refuse a base that has gone back, which ends the session.
+- **May a base skip slots as a habit, say to share its radio?** Here it may, but rules 3 and 5 depend on its polling in the rescue and probe slots, and nothing checks that it does. The alternatives are to forbid skipping, or to scatter those slots, which would break rule 1.
 - **Is a lost sample sent again?** SPEC.md doesn't say. Here it is, for as long as it fits in the headset's queue. A full queue drops its oldest sample, since fresh ones matter more to a live stream.
 - **How much is "a few hundred bytes"?** Here it's at most 384, queued samples included, and no heap.
 

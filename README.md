@@ -34,6 +34,8 @@ It prints `got 0`, `got 1`, `got 2` and `lost 170 samples, from number 3`.
 
 Both ends must number the slots alike, counting up by one. If either restarts, make both anew with a new `link_id`. The checksum catches noise and other links, but not an attacker.
 
+The base may skip slots, or pause. But while it's streaming, **poll in every slot where `slot + link_id` is a multiple of 8.** Those are the rescue and probe slots. A base that polls only in even slots, with an odd `link_id`, never tests a retired channel again, and stays dead for as long as its map is jammed.
+
 | Setting | Default | Range |
 |-|-|-|
 | `link_id` | | Any u32. Use a different one for each link and each session |
@@ -58,7 +60,7 @@ These hold for all settings.
 **Channels**
 - Two ends with the same settings, map and slot pick the same channel. Outside rescue and probe slots, it's in the map.
 - That channel is the one that the definition in link/hop.stet gives, so any two versions that keep to the definition agree.
-- Whatever their maps, both ends are on each rescue channel together at least once in any 48 slots. They're on each of the band's channels at least once in any 16 × `channel_count` slots.
+- Whatever their maps, both ends are on each rescue channel together at least once in any 48 slots. They're on each of the band's channels at least once in any 16 × `channel_count` slots. In those slots, `slot + link_id` is a multiple of 8. Polling in them is up to the caller.
 
 **Scores and maps**
 - `score` is the number of failures in the channel's last 8 tries. A reply that's taken is a success for its poll's channel, with or without a gap. A poll that got none is a failure when the next is sent, unless its channel has already failed since the last success on any channel. Nothing else changes a score.

@@ -30,12 +30,15 @@ proof fn ranks_rise(bits: u64, low: Channel, high: Channel) {
   } by bits
 }
 
+// README.md tells a caller who skips slots to poll in these. They're enough for the next two laws.
+spec fn is_unskippable(settings: Settings, slot: Int) -> Bool { (slot + settings.link_id) % 8 == 0 }
+
 // In any 48 slots, there's one in which an end is on each rescue channel, whatever its map.
 pub proof fn ends_meet_on_each_rescue_channel(settings: Settings, start: Slot, which: Int) {
   require 0 <= which < 3, start + 48 < 1 << 56
 
   spec wait = (16 * which - start - settings.link_id).floor_mod(48)
-  claim 0 <= wait < 48
+  claim 0 <= wait < 48 and is_unskippable(settings, start + wait)
   claim every map: ChannelSet {
     if settings.allows(map) {
       channel_for(settings, map, start + wait) == settings.rescue_channels[which]
@@ -52,7 +55,7 @@ pub proof fn every_channel_is_tested_again(settings: Settings, start: Slot, chan
   spec first_round = (turn + 7) / 16
   spec round = first_round + (channel - first_round).floor_mod(settings.channel_count)
   spec wait = 16 * round + 8 - turn
-  claim 0 <= wait < 16 * Int(settings.channel_count)
+  claim 0 <= wait < 16 * Int(settings.channel_count) and is_unskippable(settings, start + wait)
   claim every map: ChannelSet {
     if settings.allows(map) { channel_for(settings, map, start + wait) == channel }
   }

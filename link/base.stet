@@ -57,8 +57,11 @@ pub fn Base.score(self, channel: Channel) -> Int {
   @scores.score(channel)
 }
 
-// Starts a slot, and returns the poll to send in it. Slots may be skipped, but not repeated. If the
-// poll before this one got no reply, that counts against its channel.
+// Starts a slot, and returns the poll to send in it. If the poll before this one got no reply, that
+// counts against its channel.
+//
+// Slots may be skipped, but not repeated. Except in a pause, poll in each one where slot + link_id
+// is a multiple of 8. Only those test a retired channel, or find a headset whatever its map.
 pub fn Base.poll(edit self, slot: Slot) -> Frame {
   require slot >= @free_slot
 

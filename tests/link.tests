@@ -189,6 +189,30 @@ test "a headset that's deaf for a whole announcement misses the change, and reco
   expect rig.headset.map(rig.slot) == rig.base.map(rig.slot)
 }
 
+// Runs just the slots that README.md says not to skip, and every `stride`th one.
+fn Rig.run_sparsely(edit self, slots: Int, stride: Int) {
+  end = @slot + slots
+  while @slot < end {
+    is_unskippable = (@slot + Int(@base.settings.link_id)) % 8 == 0
+    if is_unskippable or @slot % stride == 0 { _ = @run(1) } else { @slot += 1 }
+  }
+}
+
+test "a base that skips all the slots it may still leaves a jammed map" {
+  stride = each(2, 5, 16, 1_000_000)
+  var rig = Rig.new(usual)
+  rig.lab.set_loss(0, 39, 1.0)
+  rig.lab.set_loss(1, 8, 0.0)
+  rig.run_sparsely(10_000, stride)
+  expect rig.channels_in_use() == span(1, 8)
+
+  rig.lab.set_loss(0, 39, 0.0)
+  rig.lab.set_loss(1, 8, 1.0)
+  rig.run_sparsely(10_000, stride)
+  expect rig.channels_in_use() == span(0, 0) + span(9, 39)
+  expect rig.headset.map(rig.slot) == rig.base.map(rig.slot)
+}
+
 type Step = run(u8) | push(u8) | sleep(u16) | interfere(Channel, Channel, u8)
 
 test "whatever happens, every sample arrives or is in a gap" (
