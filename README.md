@@ -38,7 +38,7 @@ The base may skip slots, or pause. But while it's streaming, **poll in every slo
 
 | Setting | Default | Range |
 |-|-|-|
-| `link_id` | | Any u32. Use a different one for each link and each session |
+| `link_id` | | Any u32. Use a different one for each link and each session. Links that share a clock shouldn't have ids that differ by a multiple of 16, or all their rescue or probe slots may collide |
 | `sample_size` | | 1 to 32 bytes. The queue holds 256 bytes of samples, and a reply holds 64 |
 | `channel_count` | 40 | 1 to 64 |
 | `min_map_size` | 8 | 1 to `channel_count` |
@@ -97,7 +97,7 @@ Each of these mistakes panics, and is tested to: a setting that's out of range, 
 Pushing more than 2^56 samples is tested to panic too.
 
 ## What's only tested
-- That the link learns: jammed channels are retired, cleared ones come back, and an outage leaves the map alone.
+- That the link learns: jammed channels are retired, cleared ones come back, and one outage leaves a clear band's map alone.
 - That a tie between channels goes to the one in the map, and then to the lowest.
 - That a frame is refused if it's cut short, or if another of the two ends' settings differs. Also which refusal a frame gets.
 - That the hop sequence and the frames' bytes match answers that a separate program worked out.

@@ -147,6 +147,37 @@ test "an outage leaves the map alone, and is one gap of exact length" {
   expect rig.channels_in_use() == span(0, 39)
 }
 
+test "many outages in a row shrink a clear map, which goes on working and grows back" {
+  var rig = Rig.new(usual)
+  for _ in 0..10 {
+    rig.lab.set_loss(0, 39, 1.0)
+    _ = rig.run(200)
+    rig.lab.set_loss(0, 39, 0.0)
+    _ = rig.run(5)
+  }
+
+  expect rig.channels_in_use().size == 8
+  expect rig.run(16) >= 1
+  expect rig.run(6 * 640 + 128) == 6 * 640 + 128
+  expect rig.channels_in_use() == span(0, 39)
+}
+
+test "a neighbor on the same clock doesn't keep channels from coming back" {
+  neighbor = Headset.new(Settings { ..usual, link_id: usual.link_id + each<u32>(1, 8, 15) })
+  var rig = Rig.new(usual)
+  rig.lab.set_loss(10, 29, 1.0)
+  _ = rig.run(1000)
+  expect rig.channels_in_use().size == 20
+
+  for _ in 0..10_000 {
+    rig.lab.set_loss(0, 39, 0.0)
+    rig.lab.set_loss(neighbor.channel(rig.slot), neighbor.channel(rig.slot), 1.0)
+    _ = rig.run(1)
+  }
+
+  expect rig.channels_in_use() == span(0, 39)
+}
+
 test "ends on different maps meet again with only one rescue channel clear" {
   rescue = each(0, 20, 39)
   var rig = Rig.new(usual)
