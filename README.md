@@ -78,7 +78,7 @@ These hold for all settings.
 
 **Frames**
 - Frames have the layout in link/wire.stet. Their checksum covers the settings, the slot's whole number and every other byte, and neither end takes a frame whose checksum is wrong.
-- A good frame is always refused if one of its bytes has changed, if it's heard on a link that differs only in `link_id`, or if it's heard in another slot of the same block of 2^32. A block of 1 ms slots lasts 49 days.
+- A good frame is always refused if one of its bytes has changed, if it's heard on a link that differs in just one setting, or if it's heard in another slot of the same block of 2^32. A block of 1 ms slots lasts 49 days.
 - A headset answers nothing but a poll, and a base takes nothing but a reply.
 - No frame can make an end panic, either then or when it next gives a channel, polls or steps through the delivery. A refused frame changes nothing.
 - Making an end, asking for its channel, pushing, polling, answering, receiving and stepping through a delivery never allocate.
@@ -99,7 +99,7 @@ Pushing more than 2^56 samples is tested to panic too.
 ## What's only tested
 - That the link learns: jammed channels are retired, cleared ones come back, and one outage leaves a clear band's map alone.
 - That a tie between channels goes to the one in the map, and then to the lowest.
-- That a frame is refused if it's cut short, or if another of the two ends' settings differs. Also which refusal a frame gets.
+- That a frame is refused if it's cut short, unless its last four bytes happen to be a good checksum. Also which refusal a frame gets.
 - That the hop sequence and the frames' bytes match answers that a separate program worked out.
 - That hops are spread evenly, the headset's size, the example above, and the simulated lab.
 - Whole runs, with generated settings and interference, in which every sample has to arrive or be in a gap.

@@ -29,6 +29,23 @@ pub proof fn frame_has_one_link(settings: Settings, link_id: u32, slot: Slot, fr
   four_bytes_show(ours, theirs, 0)
 }
 
+// Nor do ends whose sizes differ, or whose rescue channels do, if the rest is the same.
+pub proof fn frame_has_one_setup(settings: Settings, other: Settings, slot: Slot, frame: [u8]) {
+  spec has_same_rescues = other.rescue_channels == settings.rescue_channels
+
+  require other.link_id == settings.link_id
+  require has_same_rescues
+    or other == Settings { ..settings, rescue_channels: other.rescue_channels }
+  require is_sealed(settings, slot, frame), is_sealed(other, slot, frame)
+
+  claim other == settings
+
+  ours = context_of(settings, slot)
+  theirs = context_of(other, slot)
+  start_shows(crc.crc32c_of(0, ours), crc.crc32c_of(0, theirs), frame[..frame.size - 4])
+  four_bytes_show(ours, theirs, if has_same_rescues { 4 } else { 7 })
+}
+
 // A frame with one byte changed is never good, wherever that byte is.
 pub proof fn changed_byte_shows(settings: Settings, slot: Slot, frame: [u8], at: Int, byte: u8) {
   require is_sealed(settings, slot, frame), 0 <= at < frame.size, byte != frame[at]

@@ -80,6 +80,16 @@ test "any flipped bit or lost byte is noticed" {
   }
 }
 
+test "a reply that's cut short just after bytes that match its checksum still has true samples" {
+  // The second and third samples happen to be the checksum of all that comes before them.
+  short = forged(concat(["R", u64(0).le_bytes(), "ab"]))
+  var queue = Queue.new(2)
+  for sample in short[9..].chunks(2) { queue.push(sample) }
+  whole = encode_reply(usual, 100, queue)
+  reply = decode_reply(usual, 100, whole.bytes()[..short.size])
+  expect reply.first == 0 and reply.samples == "ab"
+}
+
 test "a frame is only good for its own slot and settings" {
   frame = encode_poll(usual, 100, example_poll())
   expect decode_poll(usual, 101, frame.bytes()) fails :damaged
