@@ -6,6 +6,7 @@
 - **Should a base that restarts under its old `link_id` be refused?** Here the headset answers it, and the samples keep their numbers. But the new base reports what the old one got as a gap from 0, and may deliver the last few again. The alternative is for the headset to refuse a base that has gone back, which ends the session.
 - **May a base skip slots as a habit, say to share its radio?** Here it may, but rules 3 and 5 depend on its polling in the rescue and probe slots, and nothing checks that it does. The alternatives are to forbid skipping, or to scatter those slots, which would break rule 1.
 - **Must many links share a room and a clock?** Two whose ids differ by a multiple of 48 collide in every rescue slot. At a multiple of 16 × `channel_count` they collide in every probe slot, and their retired channels stay out. Here the caller chooses ids that don't. The alternative is to hash those slots' channels, which would break rule 1.
+- **Must the link resist a forger?** Here it doesn't. One forged reply can make the base report a gap of any length, after which its real headset refuses it. The alternative is a keyed tag in place of the checksum, which would break rule 1.
 - **Is a lost sample sent again?** SPEC.md doesn't say. Here it is, for as long as it fits in the headset's queue. A full queue drops its oldest sample, since fresh ones matter more to a live stream.
 - **How much is "a few hundred bytes"?** Here it's at most 384, queued samples included, and no heap.
 

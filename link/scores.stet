@@ -68,8 +68,8 @@ pub fn Scores.revise(self, settings: Settings, map: ChannelSet) -> ChannelSet {
     if result.has(channel) and @score(channel) >= 5 { result.size() == settings.min_map_size }
   }
 
-  // Nor does one come back before it has recovered, except for that reason. Either way, no channel
-  // that's left out scores better, so a map at its minimum can't be stuck on the worst ones.
+  // A channel that's spoiled or hasn't recovered is only there to make up the minimum. None that's
+  // left out scores better, so a map at its minimum can't be stuck on the worst ones.
   claim every filler in 0..settings.channel_count {
     if result.has(filler) and @score(filler) >= (if map.has(filler) { 5 } else { 3 }) {
       result.size() == settings.min_map_size and every other in 0..settings.channel_count {
