@@ -1,23 +1,20 @@
 # Notes
 
 ## Open questions
-- **Who keeps the two slot counters equal?** SPEC.md takes a shared counter for granted. Here the caller passes the slot's number to both ends. Rescue mends a missed map, and not a clock that has slipped.
-- **Must a link survive a restart of the headset?** A headset that has lost its count can't say how many samples are missing. Here a restart begins a new session, with a new `link_id` at both ends.
-- **Should a base that restarts under its old `link_id` be refused?** Here the headset answers it, and the samples keep their numbers. But the new base reports what the old one got as a gap from 0, and may deliver the last few again. The alternative is for the headset to refuse a base that has gone back, which ends the session.
-- **May a base skip slots as a habit, say to share its radio?** Here it may, but rules 3 and 5 depend on its polling in the rescue and probe slots, and nothing checks that it does. The alternatives are to forbid skipping, or to scatter those slots, which would break rule 1.
-- **Must many links share a room and a clock?** Two whose ids differ by a multiple of 48 collide in every rescue slot. At a multiple of 16 × `channel_count` they collide in every probe slot, and their retired channels stay out. Here the caller chooses ids that don't. The alternative is to hash those slots' channels, which would break rule 1.
-- **Must the link resist a forger?** Here it doesn't. One forged reply can make the base report a gap of any length, after which its real headset refuses it. The alternative is a keyed tag in place of the checksum, which would break rule 1.
-- **Is a lost sample sent again?** SPEC.md doesn't say. Here it is, for as long as it fits in the headset's queue. A full queue drops its oldest sample, since fresh ones matter more to a live stream.
-- **How much is "a few hundred bytes"?** Here it's at most 384, queued samples included, and no heap.
+None.
 
 ## Rules that must always hold
-1. Two ends with the same map and counter always pick the same channel, even if they were built from different versions. So the hop sequence and the frames' bytes never change.
+1. Two ends with the same map and counter always pick the same channel, even if they were built from different versions. So the hop sequence and the bytes of polls, replies and beacons never change.
 2. The map never shrinks below its minimum size.
 3. The worst-scoring channels are retired first, and every retired channel gets tested again.
 4. A map change is announced ahead of time, and ends that heard of it switch in the same slot.
 5. A headset that missed a change finds its base on the rescue channels.
-6. Every sample either arrives once, in order and unchanged, or is counted in a gap of exact length.
-7. The headset's link state fits in a few hundred bytes.
+6. Every sample either arrives once, in order and unchanged, or is counted in a gap of exact length. That holds across late starts, slips and searches.
+7. A headset's link state, queue included, fits in 384 bytes, or 448 if it counts slots itself. Neither end uses the heap, and no frame can make one panic.
+8. A headset takes a slot number only from its own base, and that number is exactly the base's. Damaged frames and other links' frames change nothing.
+9. A headset transmits only in reply to a good poll. A base sends its one extra frame, the beacon, only while it's down, and that never changes a score.
+10. After a late start or a slip, a base that polls in every slot takes a reply within 250 slots if the band is clear, and within 500 if any one rescue channel is. That holds for all settings and maps.
+11. Searching doesn't strand a headset whose count was right. With default settings it's back within 100 slots of an outage's end, even if the rescue channels stay jammed.
 
 ## Other rules
 - An unbroken run of unanswered polls counts at most once against each channel, so one outage adds at most 1 to a score. Many outages with few replies between them can shrink the map to its minimum, even in a clear band.
@@ -27,3 +24,10 @@
 - The base switches maps at the announced slot even if the headset never answered.
 - A gap is reported with the next reply that gets through, so none is reported if the headset never comes back.
 - A headset refuses a poll, as `:restarted`, if the base has samples that it never sent. If it restarts before the base has any, the stream begins with its first sample after the restart.
+- A base that restarts under its old `link_id` is answered, and the samples keep their numbers. It reports what the old one got as a gap from 0, and may deliver the last few again.
+- Forgers aren't resisted. One forged reply can make the base report a gap of any length, after which its real headset refuses it. A forged or replayed beacon gives a headset a wrong number, like a slip.
+- Polling in the rescue and probe slots is up to the caller, and nothing checks it, though rules 3 and 5 depend on it.
+- Choosing ids is up to the caller too. Links that share a clock collide in every rescue slot if their ids differ by a multiple of 48. At a multiple of 16 × `channel_count` they collide in every probe slot, and their retired channels stay out.
+- A headset that counts slots takes a beacon's number whether it's joined or searching. A refused poll doesn't keep it joined.
+- While it searches, it still answers a poll that fits its old count. Until its first beacon it has no such count, and refuses every poll as `:damaged`.
+- No slot follows 2^56, so a headset whose count passes that forgets it, and is searching at once.
