@@ -1,5 +1,6 @@
 // The end that receives samples. It scores the channels, and decides the map for both ends.
 import ./channels { Channel, ChannelSet }
+import ./contact { is_in_contact }
 import ./delivery { Delivery }
 import ./hop { Slot, channel_for }
 import ./plan { Plan, notice_slots }
@@ -19,14 +20,18 @@ pub type Base {
   // The slot after the latest poll's.
   pub readonly free_slot: Int = 0,
   unanswered: SentPoll? = none,
+
+  // The slot of the latest reply that was taken.
+  pub readonly latest_reply: Slot? = none,
 }
   claim @plan.suits(@settings) and @plan.switch_at < @free_slot + notice_slots
+  claim if @unanswered is some(sent) { sent.slot == @free_slot - 1 }
 
 data SentPoll { slot: Slot, channel: Channel }
 
 pub fn Base.new(settings: Settings) -> Base {
   claim result.settings == settings and result.wanted == 0 and result.free_slot == 0
-  claim result.scores.is_blank() and result.unanswered == none
+  claim result.scores.is_blank() and result.unanswered == none and result.latest_reply == none
   claim every slot: Slot { result.map(slot) == settings.band() }
   claim never allocates
 
@@ -55,6 +60,16 @@ pub fn Base.score(self, channel: Channel) -> Int {
   claim result == @scores.failures(channel) and 0 <= result <= 8
 
   @scores.score(channel)
+}
+
+// Returns whether the base is up in a slot, from the latest poll's on. It is in a slot in which it
+// takes a reply, and for the 127 after.
+pub fn Base.is_up(self, slot: Slot) -> Bool {
+  claim result == (@latest_reply is some(latest) and slot - latest <= 127)
+  claim never panics
+  claim never allocates
+
+  is_in_contact(@latest_reply, slot)
 }
 
 // Starts a slot, and returns the poll to send in it. If the poll before this one got no reply, that
@@ -97,7 +112,7 @@ pub fn Base.poll(edit self, slot: Slot) -> Frame {
 
   claim @unanswered == SentPoll { slot, channel: @channel(slot) }
   claim wire.is_poll(@settings, slot, result.bytes(), wire.Poll { wanted: @wanted, plan: @plan })
-  claim @wanted == old @wanted and @settings == old @settings
+  claim @wanted == old @wanted and @settings == old @settings and @latest_reply == old @latest_reply
   claim terminates
   claim never panics
   claim never allocates
@@ -142,6 +157,7 @@ pub fn Base.receive(edit self, frame: [u8]) -> Delivery fails Refusal {
   }
 
   claim every channel in 0..64 { @score(channel) <= (old self).score(channel) }
+  claim if succeeds { @latest_reply == old @free_slot - 1 }
 
   // The deliveries cover the stream with no hole and no overlap.
   claim if succeeds {
@@ -164,6 +180,7 @@ pub fn Base.receive(edit self, frame: [u8]) -> Delivery fails Refusal {
   delivery = Delivery.new(@wanted, reply.first - @wanted, reply.samples, @settings.sample_size)
   @wanted = end
   @unanswered = none
+  @latest_reply = sent.slot
   @scores.record_success(sent.channel)
   delivery
 }

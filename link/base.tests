@@ -89,6 +89,23 @@ test "a reply before any poll, or a second empty one, is unexpected" {
   expect base.receive(reply.bytes()) fails :unexpected
 }
 
+test "a base is up in the slot of a reply and for the 127 after, whether or not it polls" {
+  first = each(0, 1000, (1 << 56) - 128)
+  is_polling = each(false, true)
+  var base = Base.new(usual), headset = Headset.new(usual)
+  expect not base.is_up(first) and base.latest_reply is none
+
+  reply = reply_in(first, edit base, edit headset)
+  expect base.receive(reply.bytes()[1..]) fails :damaged
+  expect not base.is_up(first) and base.latest_reply is none
+
+  _ = base.receive(reply.bytes())
+  for later in 0..=128 {
+    if is_polling and later > 0 { _ = base.poll(first + later) }
+    expect base.is_up(first + later) == (later <= 127) and base.latest_reply == first
+  }
+}
+
 test "a channel that fails is retired 64 slots after the review that finds it" {
   var base = Base.new(usual), headset = Headset.new(usual)
   var slot = 0
