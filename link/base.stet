@@ -184,3 +184,14 @@ pub fn Base.receive(edit self, frame: [u8]) -> Delivery fails Refusal {
   @scores.record_success(sent.channel)
   delivery
 }
+
+// Returns the frame that tells a searching headset this slot's number, or none if the base is up.
+// Send it once, on this slot's channel, after the time for a reply has passed.
+pub fn Base.beacon(self, slot: Slot) -> Frame? {
+  claim (result is none) == @is_up(slot)
+  claim if result is some(frame) { wire.is_beacon(@settings, slot, frame.bytes()) }
+  claim never panics
+  claim never allocates
+
+  if @is_up(slot) { none } else { wire.encode_beacon(@settings, slot) }
+}

@@ -106,6 +106,19 @@ test "a base is up in the slot of a reply and for the 127 after, whether or not 
   }
 }
 
+test "a base has a beacon just while it's down, which a headset that's given numbers refuses" {
+  var base = Base.new(usual), headset = Headset.new(usual)
+  for slot in 0..300 {
+    reply = reply_in(slot, edit base, edit headset)
+    if slot == 100 { _ = base.receive(reply.bytes()) }
+    expect (base.beacon(slot) is none) == (100 <= slot <= 227)
+    if base.beacon(slot) is some(beacon) {
+      expect wire.decode_beacon(usual, beacon.bytes()) == slot
+      expect headset.answer(slot, beacon.bytes()) fails :damaged
+    }
+  }
+}
+
 test "a channel that fails is retired 64 slots after the review that finds it" {
   var base = Base.new(usual), headset = Headset.new(usual)
   var slot = 0

@@ -1,4 +1,4 @@
-// The two frames. In each slot the base sends a poll, and a headset that hears it sends a reply.
+// The three frames. In each slot the base sends a poll, and a headset that hears it sends a reply.
 //
 //   Poll                                        Reply
 //   1 byte   'P'                                1 byte    'R'
@@ -15,6 +15,17 @@
 // 18 are the link's id in 4, a byte each for the sample size, the channel count, the minimum map
 // size and the three rescue channels, and the slot's number in 8. So it also rejects a frame from
 // another link or slot, or from an end that's set up differently.
+//
+// A base that's down also sends a beacon, from which a headset can learn the slot's number.
+//
+//   Beacon
+//   1 byte   'B'
+//   4 bytes  the link's id
+//   8 bytes  the slot's number
+//   4 bytes  checksum, with every bit inverted
+//
+// The inversion makes a headset that knows nothing of beacons refuse one as `:damaged`, which its
+// caller already takes for noise.
 part refusals
 
 import crc
@@ -26,6 +37,7 @@ import ./settings { Settings }
 
 const checksum_size = 4
 const poll_size = 30
+const beacon_size = 17
 const reply_header_size = 9
 const max_payload = 64
 const max_frame_size = reply_header_size + max_payload + checksum_size
@@ -129,6 +141,33 @@ pub fn decode_reply(settings: Settings, slot: Slot, frame: [u8]) -> Reply fails 
   Reply { first: SampleNumber.of(body.load_le64(1)) else fail :malformed, samples }
 }
 
+pub fn encode_beacon(settings: Settings, slot: Slot) -> Frame {
+  claim is_beacon(settings, slot, result.bytes())
+
+  var buffer = [u8(0); max_frame_size]
+  buffer[0] = 'B'
+  buffer.store_le32(1, settings.link_id)
+  buffer.store_le64(5, u64(slot))
+  body_size = beacon_size - checksum_size
+  buffer.store_le32(body_size, ~checksum(settings, slot, buffer[..body_size]))
+  Frame { buffer, size: beacon_size }
+}
+
+// Returns the slot's number, if the frame is a good beacon of this link.
+pub fn decode_beacon(settings: Settings, frame: [u8]) -> Slot? {
+  claim if result is some(slot) { is_beacon(settings, slot, frame) }
+  claim every sent: Slot {
+    if is_beacon(settings, sent, frame) { result == sent }
+  }
+
+  if frame.size != beacon_size { return none }
+  body = frame[..beacon_size - checksum_size]
+  if body[0] != 'B' or body.load_le32(1) != settings.link_id { return none }
+  slot = try Slot.of(body.load_le64(5))
+  if frame.load_le32(body.size) != ~checksum(settings, slot, body) { return none }
+  slot
+}
+
 fn seal(settings: Settings, slot: Slot, take buffer: [u8; max_frame_size], size: Size) -> Frame {
   require size <= max_frame_size - checksum_size
 
@@ -181,6 +220,14 @@ pub spec fn is_reply(settings: Settings, slot: Slot, frame: [u8]) -> Bool {
     and frame[0] == 'R'
     and frame.load_le64(1) <= 1 << 56
     and (frame.size - 13) % settings.sample_size == 0
+}
+
+pub spec fn is_beacon(settings: Settings, slot: Slot, frame: [u8]) -> Bool {
+  frame.size == 17
+    and frame[0] == 'B'
+    and frame.load_le32(1) == settings.link_id
+    and frame.load_le64(5) == slot
+    and frame.load_le32(13) == ~checksum_of(settings, slot, frame[..13])
 }
 
 pub spec fn is_sealed(settings: Settings, slot: Slot, frame: [u8]) -> Bool {

@@ -22,6 +22,7 @@ test "the bytes of each frame" {
   expect codec.hex(encode_poll(usual, 100, example_poll()).bytes())
     == "500201000000000000ffffffffff00000000ff0000000000001c39120501"
   expect codec.hex(example_reply().bytes()) == "52010000000000000003040506df8fd5d7"
+  expect codec.hex(encode_beacon(usual, 100).bytes()) == "42070000006400000000000000658a713d"
 }
 
 // These come from the same program. No byte of the settings is zero, and nor is any of the slot's
@@ -46,6 +47,8 @@ test "the bytes of each frame, late in a session with unusual settings" {
   for sample in payload.chunks(32) { queue.push(sample) }
   expect codec.hex(encode_reply(settings, slot, queue).bytes())
     == "520000000000000000{codec.hex(payload)}6e659529"
+
+  expect codec.hex(encode_beacon(settings, slot).bytes()) == "4298badcfe97a6b5c4d3e2f100c48f6f9c"
 }
 
 test "a poll reads back" (slot: Slot, wanted: SampleNumber, a: u64, b: u64, wait: u8) {
@@ -101,6 +104,7 @@ test "a frame is only good for its own slot and settings" {
     Settings { ..usual, rescue_channels: [0, 20, 38] },
   ] {
     expect decode_poll(other, 100, frame.bytes()) fails :damaged
+    expect decode_beacon(other, encode_beacon(usual, 100).bytes()) is none
   }
 }
 
@@ -167,4 +171,36 @@ test "a base doesn't take its own poll for a reply" {
   settings = Settings { ..usual, sample_size: 1 }
   frame = encode_poll(settings, 100, example_poll())
   expect decode_reply(settings, 100, frame.bytes()) fails :malformed
+}
+
+test "a beacon reads back, and is only noise to the readers of other frames" (slot: Slot) {
+  frame = encode_beacon(usual, slot)
+  expect decode_beacon(usual, frame.bytes()) == slot
+  expect decode_poll(usual, slot, frame.bytes()) fails :damaged
+  expect decode_reply(usual, slot, frame.bytes()) fails :damaged
+}
+
+test "a beacon is refused with any byte changed, lost or added" {
+  beacon = copy encode_beacon(usual, each(0, 100, 1 << 56)).bytes()
+  expect decode_beacon(usual, concat([beacon, [u8(0)]])) is none
+  for at in 0..beacon.size {
+    expect decode_beacon(usual, beacon[..at]) is none
+    for change in 1..256 {
+      var changed = copy beacon
+      changed[at] ^= u8(change)
+      expect decode_beacon(usual, changed) is none
+    }
+  }
+}
+
+test "a beacon that no base of this link would send is refused, though its checksum is right" {
+  (at, byte) = each<(Int, u8)>(
+    (0, 'R'),    // It's the wrong kind.
+    (1, 8),      // It has another link's id.
+    (12, 0x80),  // The slot's number is too large.
+  )
+
+  var body = copy encode_beacon(usual, 100).bytes()[..13]
+  body[at] = byte
+  expect decode_beacon(usual, concat([body, (~checksum(usual, 100, body)).le_bytes()])) is none
 }
