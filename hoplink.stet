@@ -3,6 +3,9 @@
 // Make a Base and a Headset from the same Settings. In each slot, the base sends `poll` on its
 // `channel`, the headset passes what it hears to `answer`, and the base passes the reply to
 // `receive`. Neither touches a radio or a clock. lab.stet has simulated channels to run them over.
+//
+// A CountingHeadset needs no slot numbers. Call its `begin_slot` as each slot begins, and have the
+// base send its `beacon` too, whenever it has one.
 
 pub module
 
@@ -11,6 +14,7 @@ must only panic explicitly
 
 import ./link/base
 import ./link/channels
+import ./link/counting_headset
 import ./link/delivery
 import ./link/headset
 import ./link/hop
@@ -21,6 +25,7 @@ import ./link/wire
 pub type Base = base.Base
 pub type Channel = channels.Channel
 pub type ChannelSet = channels.ChannelSet
+pub type CountingHeadset = counting_headset.CountingHeadset
 pub type Delivery = delivery.Delivery
 pub type Event = delivery.Event
 pub type Frame = wire.Frame
