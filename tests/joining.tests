@@ -1,0 +1,199 @@
+// Whole links whose headset isn't given slot numbers, through the package's public names only.
+import hoplink { Base, CountingHeadset, Frame, Settings }
+
+const usual = Settings { link_id: 7, sample_size: 2 }
+
+// Sets of channels have a bit for each.
+const whole_band = u64.max_value()
+
+fn only(channel: Int) -> u64 { u64(1) << channel }
+
+// A link, its radio, and an audit of its stream that's kept apart from the link's own counts.
+type Rig {
+  base: Base,
+  headset: CountingHeadset,
+  slot: Int,
+  clear: u64 = whole_band,
+  pushed: Int = 0,
+  covered: Int = 0,
+  beacons: Int = 0,
+  transmissions: Int = 0,
+
+  // The latest delivery's first sample, and the length of the gap that starts there.
+  delivery: (Int, Int) = (0, 0),
+}
+
+fn Rig.new(settings: Settings, slot: Int = 0) -> Rig {
+  Rig { base: Base.new(settings), headset: CountingHeadset.new(settings), slot }
+}
+
+// Returns a link that has streamed from slot 0 up to this one.
+fn Rig.streaming(slot: Int) -> Rig {
+  var rig = Rig.new(usual)
+  rig.run_until(slot)
+  expect rig.headset.slot() == slot - 1 and rig.covered == slot
+  rig
+}
+
+// A sample's bytes depend on its number, so one that comes after a miscounted gap is noticed.
+fn sample(number: Int, size: Int) -> List<u8> {
+  List.filled_by(size, at => u8.wrap(((number + 1) * (2 * at + 2_654_435_761)) >> 11))
+}
+
+// Runs a slot whose beginning is reported this many times, and returns whether it had a reply.
+fn Rig.run_slot(edit self, beginnings: Int = 1) -> Bool {
+  slot = @slot
+  @slot += 1
+  for _ in 0..beginnings { @headset.begin_slot() }
+  @headset.push(sample(@pushed, @base.settings.sample_size))
+  @pushed += 1
+
+  poll = @base.poll(slot)
+  channel = @base.channel(slot)
+  is_heard = @headset.channel() == channel and @clear & only(channel) != 0
+  if is_heard and (@headset.answer(poll.bytes()) catch :damaged { none }) is some(reply) {
+    @transmissions += 1
+    @deliver(reply)
+    expect @headset.slot() == slot and @base.is_up(slot)
+  }
+
+  if @base.beacon(slot) is some(beacon) {
+    @beacons += 1
+    expect not @base.is_up(slot) and beacon.bytes().size <= 77
+    if is_heard {
+      expect @headset.answer(beacon.bytes()) is none and @headset.slot() == slot
+    }
+  }
+
+  @base.latest_reply == slot
+}
+
+fn Rig.deliver(edit self, reply: Frame) {
+  @delivery = (@covered, 0)
+  for event in @base.receive(reply.bytes()) {
+    match event {
+      :gap(first, length) => {
+        expect first == @covered and length > 0
+        @delivery = (first, length)
+        @covered += length
+      }
+      :sample(number, bytes) => {
+        expect number == @covered and bytes == sample(number, @base.settings.sample_size)
+        @covered += 1
+      }
+    }
+  }
+}
+
+fn Rig.run_until(edit self, slot: Int) {
+  while @slot < slot { _ = @run_slot() }
+}
+
+// Runs just the base, as if the headset were off.
+fn Rig.poll_until(edit self, slot: Int) {
+  for polled in @slot..slot { _ = @base.poll(polled) }
+  @slot = slot
+}
+
+// Runs up to the next reply, which has to come by this slot, and returns the slot that it came in.
+fn Rig.reply_by(edit self, last: Int) -> Int {
+  while not @run_slot() { expect @slot <= last }
+  @slot - 1
+}
+
+test "a headset that's switched on late finds its base's number" {
+  var rig = Rig.new(usual, 1_000_000)
+  expect not rig.base.is_up(1_000_000) and rig.base.latest_reply is none
+  rig.poll_until(1_005_000)
+  expect not rig.headset.is_joined() and rig.headset.slot() is none
+
+  slot = rig.reply_by(1_005_249)
+  expect rig.base.is_up(slot) and rig.headset.is_joined() and rig.headset.slot() == slot
+  expect rig.delivery.0 == 0 and rig.covered > 0
+}
+
+test "a headset that misses a slot's beginning, or is told of it twice, is heard again" {
+  var rig = Rig.streaming(1000)
+  expect not rig.run_slot(beginnings: each(0, 2))
+  slot = rig.reply_by(1249)
+  expect rig.delivery == (1000, max(slot + 1 - 128 - 1000, 0))
+}
+
+test "one clear rescue channel is enough, whenever the headset is switched on" {
+  var waiting = Rig.new(usual)
+  waiting.clear = only(each(0, 20, 39))
+  for start in 5000..=5287 {
+    waiting.poll_until(start)
+    var rig = copy waiting
+    _ = rig.reply_by(start + 499)
+  }
+}
+
+test "a short outage leaves the headset joined and the base up, and loses nothing" {
+  var rig = Rig.streaming(1000)
+  beacons = rig.beacons
+  rig.clear = 0
+  for slot in 1000..1100 {
+    expect not rig.run_slot() and rig.headset.is_joined() and rig.base.is_up(slot)
+  }
+
+  rig.clear = whole_band
+  expect rig.run_slot() and rig.delivery == (1000, 0) and rig.beacons == beacons
+}
+
+test "after a long outage, a headset is back though the rescue channels stay jammed" {
+  var rig = Rig.streaming(1000)
+  rig.clear = 0
+  rig.run_until(1127)
+  expect rig.base.is_up(1126) and rig.headset.is_joined()
+  rig.run_until(1128)
+  expect not rig.base.is_up(1127) and rig.base.latest_reply == 999 and not rig.headset.is_joined()
+
+  rig.run_until(3000)
+  rig.clear = ~(only(0) | only(20) | only(39))
+  slot = rig.reply_by(3099)
+  expect rig.delivery == (1000, slot - 1127)
+}
+
+test "a headset joins a new base that counts from 0, and its samples keep their numbers" {
+  var rig = Rig.streaming(5000)
+  rig = Rig { ..rig, base: Base.new(usual), slot: 0, covered: 0 }
+  slot = rig.reply_by(249)
+  expect rig.delivery == (0, max(4999, rig.pushed - 128)) and rig.headset.slot() == slot
+}
+
+test "a headset that has restarted finds the number, and then refuses the polls" {
+  var rig = Rig.streaming(1000)
+  rig = Rig { ..rig, headset: CountingHeadset.new(usual), transmissions: 0 }
+  var first_refusal: Int? = none
+  for slot in 1000..3000 {
+    _ = rig.run_slot() catch :restarted {
+      first_refusal = first_refusal else slot
+      false
+    }
+
+    expect rig.base.is_up(slot) == (slot < 1127)
+  }
+
+  expect first_refusal is some(slot) and slot <= 1249
+  expect rig.transmissions == 0
+}
+
+test "another link's frames, and damaged beacons, leave a headset searching" {
+  var ours = Base.new(usual), theirs = Base.new(Settings { ..usual, link_id: 8 })
+  var headset = CountingHeadset.new(usual)
+  for slot in 0..100_000 {
+    headset.begin_slot()
+    headset.push(sample(slot, 2))
+    _ = ours.poll(slot)
+    beacon = ours.beacon(slot) else panic("it's down")
+    var damaged = copy beacon.bytes()
+    damaged[slot % damaged.size] ^= u8(slot / damaged.size % 255 + 1)
+    expect headset.answer(damaged) fails :damaged
+
+    expect headset.answer(theirs.poll(slot).bytes()) fails :damaged
+    foreign = theirs.beacon(slot) else panic("it's down")
+    expect headset.answer(foreign.bytes()) fails :damaged
+    expect not headset.is_joined() and headset.slot() is none
+  }
+}
