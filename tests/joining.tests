@@ -197,3 +197,76 @@ test "another link's frames, and damaged beacons, leave a headset searching" {
     expect not headset.is_joined() and headset.slot() is none
   }
 }
+
+test "any slip, anywhere in the search's cycle, is mended in time" {
+  (clear, limit) = each((whole_band, 250), (only(0), 500), (only(20), 500), (only(39), 500))
+
+  // The map shrinks to channels 1 to 8, so that it has no rescue channel and few hops are lucky.
+  var steady = Rig.new(usual)
+  steady.clear = 0x1fe
+  steady.run_until(4000)
+  expect steady.base.map(4000).bits == 0x1fe and steady.headset.slot() == 3999
+
+  for _ in 0..192 {
+    _ = steady.run_slot()
+    for beginnings in [0, 2, 9, 17, 49, 65] {
+      var rig = copy steady
+      rig.clear = clear
+      _ = rig.run_slot(beginnings)
+      _ = rig.reply_by(steady.slot + limit - 1)
+    }
+  }
+}
+
+test "an outage of any length is over within 100 slots, with the rescue channels jammed" {
+  var jammed = Rig.streaming(1000)
+  jammed.clear = 0
+
+  // The hops' probes and the search repeat together every 1920 slots.
+  for _ in 0..128 + 1920 {
+    _ = jammed.run_slot()
+    var rig = copy jammed
+    rig.clear = ~(only(0) | only(20) | only(39))
+    _ = rig.reply_by(jammed.slot + 99)
+  }
+}
+
+type Step = run(u8) | jam(u64) | outage | miss(u8) | repeat(u8) | restart_base(u32)
+
+test "whatever happens, the headset is heard again in time, and no sample goes astray" (
+  link_id: u32,
+  shape: [u8; 6],
+  steps: List<Step>,
+) {
+  count = shape[0] % 64 + 1
+  settings = Settings {
+    link_id,
+    sample_size: shape[1] % 32 + 1,
+    channel_count: count,
+    min_map_size: shape[2] % count + 1,
+    rescue_channels: [shape[3] % count, shape[4] % count, shape[5] % count],
+  }
+
+  var history = Rig.new(settings, each(0, (1 << 56) - 1_000_000))
+  for step in steps {
+    match step {
+      :run(slots) => history.run_until(history.slot + 2 * Int(slots))
+      :jam(channels) => history.clear = ~channels
+      :outage => history.clear = 0
+      :miss(slots) => for _ in 0..=Int(slots) { _ = history.run_slot(beginnings: 0) }
+      :repeat(times) => _ = history.run_slot(beginnings: 2 + Int(times))
+      :restart_base(slot) => history = Rig { ..history, base: Base.new(settings), slot, covered: 0 }
+    }
+  }
+
+  for rescue in settings.rescue_channels {
+    var rig = copy history
+    rig.clear = only(rescue)
+    _ = rig.reply_by(history.slot + 499)
+  }
+
+  history.clear = whole_band
+  _ = history.reply_by(history.slot + 249)
+  history.run_until(history.slot + 16)
+  expect history.covered == history.pushed
+}
