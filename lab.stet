@@ -3,7 +3,7 @@
 pub module
 
 import random
-import ./hoplink { Base, Channel, Event, Headset, Refusal, Slot }
+import ./hoplink { Base, Channel, CountingHeadset, Event, Headset, Refusal, Slot }
 import ./link/channels { max_channels }
 
 pub type Probability = F64 where 0.0 <= it <= 1.0
@@ -39,6 +39,33 @@ pub fn Lab.run_slot(
   delivery = base.receive(heard_reply) catch :damaged { return false }
   for event in delivery { on_event(event) }
   true
+}
+
+// Does the same for a headset that counts slots, and then sends the base's beacon if it has one.
+// Call the headset's `begin_slot` first, or leave that out to simulate a slip.
+pub fn Lab.run_counted_slot(
+  edit self,
+  slot: Slot,
+  edit base: Base,
+  edit headset: CountingHeadset,
+  on_event: fn(Event),
+) -> Bool fails Refusal {
+  poll = base.poll(slot)
+  channel = base.channel(slot)
+  if headset.channel() != channel { return false }
+
+  heard_poll = @carry(channel, poll.bytes())
+  if (headset.answer(heard_poll) catch :damaged { none }) is some(reply) {
+    heard_reply = @carry(channel, reply.bytes())
+    if (some(base.receive(heard_reply)) catch :damaged { none }) is some(delivery) {
+      for event in delivery { on_event(event) }
+      return true
+    }
+  }
+
+  beacon = base.beacon(slot) else return false
+  _ = headset.answer(@carry(channel, beacon.bytes())) catch :damaged { none }
+  false
 }
 
 // Returns what's heard of a frame. One that's spoiled is either cut short or has a byte changed.

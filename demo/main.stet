@@ -1,6 +1,7 @@
 // Streams made-up headset samples through a lab whose other radios come and go. Each line shows the
-// map after another 500 slots, with # for a channel in use.
-import hoplink { Base, ChannelSet, Headset, Settings }
+// map after another 500 slots, with # for a channel in use. Then a headset that isn't given slot
+// numbers is switched on late, and slips.
+import hoplink { Base, ChannelSet, CountingHeadset, Headset, Settings }
 import hoplink/lab { Lab }
 
 const settings = Settings { link_id: 2027, sample_size: 8 }
@@ -43,7 +44,7 @@ fn picture(map: ChannelSet) -> Text {
   text
 }
 
-fn main() {
+fn show_learning() {
   var lab = Lab.new(1), base = Base.new(settings), headset = Headset.new(settings)
   var received = 0, lost = 0, replies = 0
   for slot in 0..7000 {
@@ -65,4 +66,46 @@ fn main() {
   }
 
   Console.print("Of {headset.sample_count()} samples, {received} arrived and {lost} were lost.")
+}
+
+fn describe_ends(base: Base, headset: CountingHeadset, slot: Int) -> Text {
+  base_state = if base.is_up(slot) { "up" } else { "down" }
+  headset_state = if headset.is_joined() { "joined" } else { "searching" }
+  "the base is {base_state}, and the headset is {headset_state}"
+}
+
+fn show_joining() {
+  var lab = Lab.new(1), base = Base.new(settings), headset = CountingHeadset.new(settings)
+  for slot in 0..5000 { _ = base.poll(slot) }
+  Console.print("Slot 5000: a headset that isn't given slot numbers is switched on.")
+
+  var shown = "", received = 0, lost = 0
+  for slot in 5000..7000 {
+    if slot == 6000 {
+      Console.print("Slot {slot}: the headset misses the slot's beginning.")
+    } else {
+      headset.begin_slot()
+    }
+
+    headset.push(read_electrodes(slot))
+    _ = lab.run_counted_slot(slot, edit base, edit headset, event => match event {
+      :sample(_, _) => received += 1
+      :gap(first, length) => {
+        Console.print("Gap: {length} samples were lost, from number {first}.")
+        lost += length
+      }
+    })
+
+    states = describe_ends(base, headset, slot)
+    if states != shown { Console.print("Slot {slot}: {states}.") }
+    shown = states
+  }
+
+  Console.print("Of {headset.sample_count()} samples, {received} arrived and {lost} were lost.")
+}
+
+fn main() {
+  show_learning()
+  Console.print("")
+  show_joining()
 }

@@ -1,5 +1,5 @@
 // The simulated lab itself. The tests of whole links mean little if it's kinder than it says.
-import hoplink { Base, Headset, Settings }
+import hoplink { Base, CountingHeadset, Headset, Settings }
 import hoplink/lab { Lab }
 
 // With one channel, the ends always meet, so only the lab's losses stop a reply.
@@ -72,4 +72,42 @@ test "a refusal that the lab didn't cause is passed on" {
   expect lab.run_slot(0, edit base, edit headset, _ => {})
   headset = Headset.new(narrow)
   expect lab.run_slot(1, edit base, edit headset, _ => {}) fails :restarted
+}
+
+test "a beacon is lost with the chance that was set" {
+  // The margin is four standard deviations.
+  (loss, expected, margin) = each((0.0, 10_000, 0), (0.5, 5000, 200), (1.0, 0, 0))
+  var lab = Lab.new(1), base = Base.new(narrow), joins = 0
+  lab.set_loss(0, 0, loss)
+  for slot in 0..10_000 {
+    var headset = CountingHeadset.new(narrow)
+    expect not lab.run_counted_slot(slot, edit base, edit headset, _ => {})
+    joins += Int(headset.slot() == slot)
+  }
+
+  expect (joins - expected).abs() <= margin
+}
+
+test "a headset that slips again and again in a noisy lab accounts for every sample" (seed: u8) {
+  settings = Settings { link_id: 7, sample_size: 2 }
+  var lab = Lab.new(seed), base = Base.new(settings), headset = CountingHeadset.new(settings)
+  var covered = 0
+  lab.set_loss(0, 39, 0.3)
+  for slot in 0..3300 {
+    if slot == 3000 { lab.set_loss(0, 39, 0.0) }
+    if slot % 500 != 499 { headset.begin_slot() }
+    headset.push(u16(slot).le_bytes())
+    _ = lab.run_counted_slot(slot, edit base, edit headset, event => match event {
+      :gap(first, length) => {
+        expect first == covered
+        covered += length
+      }
+      :sample(number, bytes) => {
+        expect number == covered and bytes.load_le16(0) == number
+        covered += 1
+      }
+    })
+  }
+
+  expect covered == 3300
 }
