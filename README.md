@@ -1,7 +1,7 @@
 # hoplink
 A frequency-hopping link from a headset to its base. The base scores each channel by its failures, retires the spoiled ones and tests them again later. Both ends switch to each new map in the same slot, and a headset that misses a change finds its base on three fixed rescue channels. Lost samples are sent again while they fit in the headset's queue, and are otherwise reported as a gap.
 
-The headset's whole state takes at most 384 bytes, queue included. Neither end uses the heap, a clock or a radio: you pass in the slot's number and the bytes that you heard.
+A `Headset` is given each slot's number, and its whole state takes at most 384 bytes, queue included. A `CountingHeadset` finds the number by itself, and takes at most 448. Neither end uses the heap, a clock or a radio: you say when a slot begins, and pass in the bytes that you heard.
 
 ## Using it
 Add the package with `stet add PATH/TO/THIS/FOLDER radio/hoplink`.
@@ -32,7 +32,7 @@ fn main() {
 ```
 It prints `got 0`, `got 1`, `got 2` and `lost 170 samples, from number 3`.
 
-Both ends must number the slots alike, counting up by one. If either restarts, make both anew with a new `link_id`. The checksum catches noise and other links, but not an attacker.
+With a `Headset`, both ends must number the slots alike, counting up by one. If a headset of either kind restarts, make both ends anew with a new `link_id`. The checksum catches noise and other links, but not an attacker.
 
 The base may skip slots, or pause. But while it's streaming, **poll in every slot where `slot + link_id` is a multiple of 8.** Those are the rescue and probe slots. A base that polls only in even slots, with an odd `link_id`, never tests a retired channel again, and stays dead for as long as its map is jammed.
 
@@ -46,13 +46,67 @@ The base may skip slots, or pause. But while it's streaming, **poll in every slo
 
 A setting that's out of range, a sample of the wrong size or a poll that doesn't move on to a later slot is the caller's mistake, and panics.
 
-`radio/hoplink/lab` has simulated channels, each with a chance of loss that you set. demo/main.stet uses them to show the map as Wi-Fi comes and goes. Build it with `stet build demo/main.stet -o tmp/demo`, and run `tmp/demo`. bench/main.stet streams for a day of 1 ms slots, which took about 100 ns a slot for both ends together.
+### Without a shared slot number
+A `CountingHeadset` is only told that a slot has begun. Lining up the slots' edges is the radio's job.
+
+```stet
+import radio/hoplink { Base, CountingHeadset, Settings }
+
+fn main() {
+  settings = Settings { link_id: 7, sample_size: 2 }
+  var base = Base.new(settings), headset = CountingHeadset.new(settings), was_up = false
+  for slot in 0..2000 {
+    poll = base.poll(slot)
+
+    // The headset is switched on in slot 500, and misses the beginning of slot 1000.
+    if slot < 500 { continue }
+    if slot != 1000 { headset.begin_slot() }
+    headset.push(u16(slot).le_bytes())
+
+    // This stands in for the radio.
+    is_heard = headset.channel() == base.channel(slot)
+    if is_heard and (headset.answer(poll.bytes()) catch :damaged { none }) is some(reply) {
+      for event in base.receive(reply.bytes()) {
+        if event is :gap(first, length) { Console.print("lost {length}, from number {first}") }
+      }
+    }
+
+    // If the base is still down, its beacon ends the slot. A beacon gets no reply.
+    if base.beacon(slot) is some(beacon) and is_heard {
+      _ = headset.answer(beacon.bytes()) catch :damaged { none }
+      if headset.slot() is some(number) { Console.print("joined in slot {number}") }
+    }
+
+    if base.is_up(slot) != was_up {
+      was_up = not was_up
+      Console.print("{if was_up { "up" } else { "down" }} in slot {slot}")
+    }
+  }
+}
+```
+It prints `joined in slot 516`, `up in slot 517`, `down in slot 1127`, `joined in slot 1145`, `lost 19, from number 500` and `up in slot 1146`.
+
+- The headset is *joined* in a slot in which it takes a poll or a beacon, and for the 127 after by its own count. Otherwise it's *searching*. `is_joined()` says which, and `slot()` gives the number while it's joined. After a slip, that number is wrong until the next beacon.
+- The base is *up* in a slot in which it takes a reply, and for the 127 after. Otherwise it's *down*. `is_up(slot)` says which, and `latest_reply` is that reply's slot, if there has been one.
+- While the base is down, `beacon(slot)` gives a frame of 17 bytes. Send it on the slot's channel, after the time for a reply has passed. So the headset's radio has to listen to the end of the slot, and pass each frame to `answer` in the slot in which it was heard. A `Headset` refuses a beacon as `:damaged`.
+
+If the base polls in every slot and sends its beacons, it takes a reply within this many slots of a late start, a slip or the band's clearing, whichever came last:
+
+| What's clear | Slots | For |
+|-|-|-|
+| The whole band | 250 | Any settings, maps and count |
+| Any one rescue channel | 500 | The same |
+| All but the rescue channels | 100 | Default settings, and a count that's still right |
+
+### Trying it
+`radio/hoplink/lab` has simulated channels, each with a chance of loss that you set. demo/main.stet uses them to show the map as Wi-Fi comes and goes, and then a late start and a slip. Build it with `stet build demo/main.stet -o tmp/demo`, and run `tmp/demo`. bench/main.stet streams for a day of 1 ms slots, which took about 100 ns a slot for both ends together.
 
 ## How it works
 - **Slots.** In each slot the base sends a poll, and a headset that hears it replies with its oldest samples. link/wire.stet has the format.
 - **Hops.** In 14 slots of every 16, a hash of the link's id and the slot picks a channel from the map. Of the other two, the rescue slot takes the rescue channels in turn, and the probe slot takes every channel in turn, retired or not.
 - **Scores.** A score is the failures in a channel's last 8 tries. At 5 it's retired, and at 2 it comes back. If that leaves too few, the best of the rest make up the minimum.
 - **Changes.** Every 64 slots, the base chooses the map that will start 64 slots later. Each poll has both maps and the countdown.
+- **Searching.** A searching headset waits on one rescue channel for 48 slots, in which the base comes there once. Then it hops by its old count for 16, in case that's right, and moves on to the next rescue channel. A beacon gives it the number, and the next poll that it hears gives it the maps.
 
 ## What's proved
 These hold for all settings.
