@@ -58,6 +58,145 @@ pub proof fn changed_byte_shows(settings: Settings, slot: Slot, frame: [u8], at:
   }
 }
 
+// A headset that's given slot numbers never finds a good checksum on its base's beacon.
+pub proof fn beacon_is_noise(settings: Settings, slot: Slot, frame: [u8]) {
+  require is_beacon(settings, slot, frame)
+
+  claim not is_sealed(settings, slot, frame)
+}
+
+// A beacon is good for just one link's id and one slot, whatever the other settings.
+pub proof fn beacon_has_one_link(ours: Settings, theirs: Settings, a: Slot, b: Slot, frame: [u8]) {
+  require is_beacon(ours, a, frame), is_beacon(theirs, b, frame)
+
+  claim ours.link_id == theirs.link_id and a == b
+}
+
+// Nor is it good where the sizes differ, or the rescue channels do, if the rest is the same.
+pub proof fn beacon_has_one_setup(settings: Settings, other: Settings, slot: Slot, frame: [u8]) {
+  spec has_same_rescues = other.rescue_channels == settings.rescue_channels
+
+  require has_same_rescues
+    or other == Settings { ..settings, rescue_channels: other.rescue_channels }
+  require is_beacon(settings, slot, frame), is_beacon(other, slot, frame)
+
+  claim other == settings
+
+  ours = context_of(settings, slot)
+  theirs = context_of(other, slot)
+  start_shows(crc.crc32c_of(0, ours), crc.crc32c_of(0, theirs), frame[..13])
+  four_bytes_show(ours, theirs, if has_same_rescues { 4 } else { 7 })
+}
+
+// A beacon with one byte changed is never good, for its own slot or any other.
+pub proof fn changed_beacon_shows(
+  settings: Settings,
+  slot: Slot,
+  other: Slot,
+  frame: [u8],
+  at: Int,
+  byte: u8,
+) {
+  require is_beacon(settings, slot, frame), 0 <= at < frame.size, byte != frame[at]
+
+  claim not is_beacon(settings, other, frame.with_item_at(at, byte))
+
+  // The checksum covers the slot's number twice, 13 bytes apart, so a change to it counts twice.
+  changed = frame.with_item_at(at, byte)
+  if 5 <= at < 13 and is_beacon(settings, other, changed) {
+    ours = context_of(settings, slot) + frame[..13]
+    theirs = context_of(settings, other) + changed[..13]
+    checksum_joins(context_of(settings, slot), frame[..13])
+    checksum_joins(context_of(settings, other), changed[..13])
+    context_has_slot(settings, slot, frame)
+    context_has_slot(settings, other, changed)
+    prove every i in 0..10 { ours[i] == theirs[i] }
+    prove every i in 10..18 { ours[i] == frame[i - 5] and theirs[i] == changed[i - 5] }
+    prove every i in 18..31 { ours[i] == frame[i - 18] and theirs[i] == changed[i - 18] }
+    repeated_change_shows(ours, theirs, at + 5)
+  }
+}
+
+proof fn context_has_slot(settings: Settings, slot: Slot, frame: [u8]) {
+  require frame.size == 17, frame.load_le64(5) == slot
+
+  claim context_of(settings, slot).size == 18
+  claim every i in 10..18 { context_of(settings, slot)[i] == frame[i - 5] }
+
+  bytes_of_word(u64(slot), [
+    frame[5],
+    frame[6],
+    frame[7],
+    frame[8],
+    frame[9],
+    frame[10],
+    frame[11],
+    frame[12],
+  ])
+}
+
+proof fn bytes_of_word(word: u64, bytes: [u8; 8]) {
+  require bytes.load_le64(0) == word
+
+  claim word.le_bytes() == bytes
+}
+
+proof fn checksum_joins(a: [u8], b: [u8]) {
+  claim crc.crc32c_of(crc.crc32c_of(0, a), b) == crc.crc32c_of(0, a + b)
+}
+
+// Making the same change to two bytes that are 13 apart always changes the checksum.
+proof fn repeated_change_shows(a: [u8], b: [u8], at: Int) {
+  require 0 <= at, at + 13 < a.size, a.size == b.size
+  require a[at] != b[at], a[at + 13] == a[at], b[at + 13] == b[at]
+  require every i in 0..a.size { i == at or i == at + 13 or a[i] == b[i] }
+
+  claim crc.crc32c_of(0, a) != crc.crc32c_of(0, b)
+
+  start = ~u32(0)
+  same_bytes_hide_nothing(start, a, start, b, 0, at)
+  change_spreads(start, a, b, at, 13)
+  feeds_a_byte(start, a, at + 13)
+  feeds_a_byte(start, b, at + 13)
+  step_is_linear(register(start, a, at + 13), a[at], register(start, b, at + 13), b[at])
+  no_change_cancels(a[at], b[at])
+  same_bytes_hide_nothing(start, a, start, b, at + 14, a.size)
+}
+
+// What a change to one byte has done to the register, once this many bytes from it on are in.
+spec fn spread(change: u8, count: Int) -> u32 {
+  if count <= 1 { step(0, change) } else { step(spread(change, count - 1), 0) }
+}
+
+proof fn change_spreads(start: u32, a: [u8], b: [u8], at: Int, count: Int) {
+  require 0 <= at, 1 <= count, at + count <= min(a.size, b.size)
+  require register(start, a, at) == register(start, b, at)
+  require every i in at + 1..at + count { a[i] == b[i] }
+  decreases count
+
+  claim register(start, a, at + count) ^ register(start, b, at + count)
+    == spread(a[at] ^ b[at], count)
+
+  last = at + count - 1
+  if count > 1 { change_spreads(start, a, b, at, count - 1) }
+  xor_shows_difference(register(start, a, at), register(start, b, at))
+  prove if count > 1 { a[last] ^ b[last] == 0 }
+  unfold spread(a[at] ^ b[at], count) 1
+  feeds_a_byte(start, a, last)
+  feeds_a_byte(start, b, last)
+  step_is_linear(register(start, a, last), a[last], register(start, b, last), b[last])
+}
+
+proof fn step_is_linear(x: u32, a: u8, y: u32, b: u8) {
+  claim step(x, a) ^ step(y, b) == step(x ^ y, a ^ b) by bits
+}
+
+proof fn no_change_cancels(a: u8, b: u8) {
+  require a != b
+
+  claim step(spread(a ^ b, 13), a ^ b) != 0 by { unfold spread(a ^ b, 13) 13 }
+}
+
 // The same bytes never bring two checksums together.
 proof fn start_shows(a: u32, b: u32, data: [u8]) {
   claim if crc.crc32c_of(a, data) == crc.crc32c_of(b, data) { a == b }
