@@ -26,6 +26,7 @@ pub type Base {
 }
   claim @plan.suits(@settings) and @plan.switch_at < @free_slot + notice_slots
   claim if @unanswered is some(sent) { sent.slot == @free_slot - 1 }
+  claim if @latest_reply is some(latest) { latest < @free_slot }
 
 data SentPoll { slot: Slot, channel: Channel }
 
@@ -194,4 +195,9 @@ pub fn Base.beacon(self, slot: Slot) -> Frame? {
   claim never allocates
 
   if @is_up(slot) { none } else { wire.encode_beacon(@settings, slot) }
+}
+
+// Whether this slot's poll has been sent, and has had no reply yet. This is for the claims.
+pub spec fn Base.is_waiting_in(self, slot: Int) -> Bool {
+  @unanswered is some(sent) and sent.slot == slot
 }

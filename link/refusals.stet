@@ -15,6 +15,17 @@ pub proof fn frame_has_one_slot(settings: Settings, slot: Slot, other: Slot, fra
   four_bytes_show(ours, theirs, 10)
 }
 
+// Two slots from different blocks of 2^32 can share one frame's checksum. Then they share them all.
+pub proof fn slots_share_checksums(settings: Settings, a: Slot, b: Slot, known: [u8], frame: [u8]) {
+  require is_sealed(settings, a, known), is_sealed(settings, b, known)
+
+  claim is_sealed(settings, a, frame) == is_sealed(settings, b, frame)
+
+  ours = context_of(settings, a)
+  theirs = context_of(settings, b)
+  start_shows(crc.crc32c_of(0, ours), crc.crc32c_of(0, theirs), known[..known.size - 4])
+}
+
 // Links that share a clock never take each other's frames, even if only their ids differ.
 pub proof fn frame_has_one_link(settings: Settings, link_id: u32, slot: Slot, frame: [u8]) {
   spec other = Settings { ..settings, link_id }
