@@ -26,7 +26,7 @@ pub type Session {
   // This is what the laws in proved.stet require.
   claim @is_stale or @base.wanted == @covered and @base.wanted <= @headset.first_unsent
 
-spec fn holds_end_of(headset: Headset, pushed: [u8]) -> Bool {
+pub spec fn holds_end_of(headset: Headset, pushed: [u8]) -> Bool {
   size = Int(headset.settings.sample_size)
   pushed.size == headset.sample_count() * size
     and every at in headset.oldest_queued() * size..pushed.size {
