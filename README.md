@@ -130,19 +130,29 @@ These hold for all settings.
 - A headset that restarts under its old `link_id` never answers a base that has its earlier samples, so two recordings are never spliced.
 - An unacknowledged sample is dropped only when the queue is full.
 
+**Finding the base**
+- A base is up, and a `CountingHeadset` is joined, just as described above. While joined, the headset is on the channel that a `Headset` with its maps would pick for its count.
+- A base has a beacon just while it's down, and making one changes nothing. A `CountingHeadset` takes every good beacon of its link, and then has exactly that slot's number. Nothing else sets its count, which otherwise goes up by one as each slot begins, until it passes 2^56.
+- From any count and any two maps, the base takes a reply within 239 slots if the band is clear, and within 367 if any one rescue channel is.
+- On a band of 40 channels, with all clear but 0, 20 and 39, it takes one within 64 slots from a headset that has joined before and whose count is still right.
+- After any mix of pushes, late starts, slips, losses and restarts, each delivery starts at the first sample that this base hasn't delivered or put in a gap. Its gap is just the samples that the headset no longer has, and each sample has the bytes that were pushed under its number. A restarted headset never answers a base that has its earlier samples.
+
 **Frames**
 - Frames have the layout in link/wire.stet. Their checksum covers the settings, the slot's whole number and every other byte, and neither end takes a frame whose checksum is wrong.
-- A good frame is always refused if one of its bytes has changed, if it's heard on a link that differs in just one setting, or if it's heard in another slot of the same block of 2^32. A block of 1 ms slots lasts 49 days.
+- A good poll or reply is always refused if one of its bytes has changed, if it's heard on a link that differs in just one setting, or if it's heard in another slot of the same block of 2^32. A block of 1 ms slots lasts 49 days.
+- A good beacon is always refused if one of its bytes has changed, if it's heard on a link with any other id, or on one that differs in just one setting. A `Headset` never takes one.
 - A headset answers nothing but a poll, and a base takes nothing but a reply.
-- No frame can make an end panic, either then or when it next gives a channel, polls or steps through the delivery. A refused frame changes nothing.
-- Making an end, asking for its channel, pushing, polling, answering, receiving and stepping through a delivery never allocate.
+- No frame can make an end panic, either then or when it next begins a slot, gives a channel, polls or steps through the delivery. A refused frame changes nothing.
+- Making an end, beginning a slot, asking for its channel or status, pushing, polling, making a beacon, answering, receiving and stepping through a delivery never allocate.
 
-The laws that span several calls are in proved.stet, session.stet and link/refusals.stet.
+The laws that span several calls are in proved.stet, session.stet, joining.stet, counting_session.stet and link/refusals.stet.
 
 ### Where the proofs stop
-- The laws about both ends take two that were made from the same settings and are given the same slot numbers. Unless they say otherwise, neither has restarted.
+- The laws about both ends take two that were made from the same settings. Those about a `Headset` take it that both are given the same slot numbers. Unless they say otherwise, neither has restarted.
 - The laws about samples take it that a frame arrives whole or is refused. Damage to several bytes gets past a 32-bit checksum about once in four billion times, and a forger always can.
 - They say what happens when a frame gets through, and not that one ever will.
+- The times to find the base take it that the base polls and sends its beacons in every slot, that a clear channel loses nothing, and that there's no further slip. The base may have restarted, and it has more than 500 slots left before 2^56.
+- A poll carries neither its slot's number nor its link's id, so only its checksum shows that it fits the headset's count. A count in another block of 2^32, or another link's poll on another clock, gets past that about once in four billion times. A beacon carries both.
 - The hop sequence and the frames are proved against definitions in this package. Only the tests' known answers would notice a change to both the code and its definition.
 
 ## What's checked at run time
@@ -155,5 +165,6 @@ Pushing more than 2^56 samples is tested to panic too.
 - That a tie between channels goes to the one in the map, and then to the lowest.
 - That a frame is refused if it's cut short, unless its last four bytes happen to be a good checksum. Also which refusal a frame gets.
 - That the hop sequence and the frames' bytes match answers that a separate program worked out.
-- That hops are spread evenly, the headset's size, the example above, and the simulated lab.
-- Whole runs, with generated settings and interference, in which every sample has to arrive or be in a gap.
+- That a restarted `CountingHeadset` finds the number in time, and that a `CountingHeadset`'s replies have the same bytes as a `Headset`'s.
+- That hops are spread evenly, the headsets' sizes, the examples above, and the simulated lab.
+- Whole runs, with generated settings, interference and slips, in which every sample has to arrive or be in a gap.
