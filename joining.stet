@@ -64,7 +64,6 @@ pub fn a_right_count_is_enough(edit link: Link, start: Slot) {
   spec meeting = start + (40 - start - settings.link_id).floor_mod(64)
   prove is_kept_probe(settings, meeting, clear)
   for slot in start..start + 64 {
-    invariant link.is_ready_for(slot) and link.base.settings == settings and link.clear == clear
     invariant slot <= meeting and has_count(link.headset, slot - 1)
 
     if run_slot(edit link, slot) == :reply { return }
@@ -75,7 +74,6 @@ pub fn a_right_count_is_enough(edit link: Link, start: Slot) {
 // searching. So it hears a beacon by the time that its stay on a clear rescue channel has the
 // base's visit.
 fn run_search(edit link: Link, start: Slot, wait: ProofOnly<Int>, which: ProofOnly<Int>) {
-  spec settings = old link.base.settings
   spec count = (old link).headset.own_count()
 
   proved require link.is_ready_for(start) and start + 500 < 1 << 56 and 127 <= wait < 319
@@ -85,9 +83,7 @@ fn run_search(edit link: Link, start: Slot, wait: ProofOnly<Int>, which: ProofOn
 
   claim link.has_reply_in(start, start + wait + 49)
 
-  spec clear = link.clear
   for slot in start..start + 319 {
-    invariant link.is_ready_for(slot) and link.base.settings == settings and link.clear == clear
     invariant slot <= start + wait
     invariant if link.base.latest_reply is some(latest) { latest < start }
     invariant link.headset.own_count() % 192 == (count + slot - start) % 192
@@ -113,10 +109,8 @@ fn run_joined(edit link: Link, start: Slot, which: ProofOnly<Int>) {
   claim link.has_reply_in(start, start + 48)
 
   spec settings = link.base.settings
-  spec clear = link.clear
   spec meeting = start + (16 * which - start - settings.link_id).floor_mod(48)
   for slot in start..start + 48 {
-    invariant link.is_ready_for(slot) and link.base.settings == settings and link.clear == clear
     invariant slot <= meeting and link.headset.own_count() == slot - 1
     invariant link.headset.silence() is some(slots) and slots <= slot - start
 
@@ -196,12 +190,8 @@ fn exchange(edit base: Base, edit headset: CountingHeadset, slot: Slot, poll: [u
   claim base.settings == old base.settings and headset.inner().settings == base.settings
   claim base.wanted <= headset.inner().first_unsent and base.free_slot == slot + 1
 
-  spec size = Int(base.settings.sample_size)
-  spec first = max(base.wanted, headset.inner().oldest_queued())
-  spec samples = min(headset.sample_count() - first, 64 / size)
   reply = (headset.answer(poll) catch _ { none }) else return false
   proof wire.slots_share_checksums(base.settings, headset.own_count(), slot, poll, reply.bytes())
-  prove reply.bytes().load_le64(1) == first and reply.bytes().size == 13 + samples * size
   _ = base.receive(reply.bytes()) catch _ { return false }
   true
 }

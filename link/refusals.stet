@@ -117,13 +117,8 @@ pub proof fn changed_beacon_shows(
   if 5 <= at < 13 and is_beacon(settings, other, changed) {
     ours = context_of(settings, slot) + frame[..13]
     theirs = context_of(settings, other) + changed[..13]
-    checksum_joins(context_of(settings, slot), frame[..13])
-    checksum_joins(context_of(settings, other), changed[..13])
     context_has_slot(settings, slot, frame)
     context_has_slot(settings, other, changed)
-    prove every i in 0..10 { ours[i] == theirs[i] }
-    prove every i in 10..18 { ours[i] == frame[i - 5] and theirs[i] == changed[i - 5] }
-    prove every i in 18..31 { ours[i] == frame[i - 18] and theirs[i] == changed[i - 18] }
     repeated_change_shows(ours, theirs, at + 5)
   }
 }
@@ -133,27 +128,6 @@ proof fn context_has_slot(settings: Settings, slot: Slot, frame: [u8]) {
 
   claim context_of(settings, slot).size == 18
   claim every i in 10..18 { context_of(settings, slot)[i] == frame[i - 5] }
-
-  bytes_of_word(u64(slot), [
-    frame[5],
-    frame[6],
-    frame[7],
-    frame[8],
-    frame[9],
-    frame[10],
-    frame[11],
-    frame[12],
-  ])
-}
-
-proof fn bytes_of_word(word: u64, bytes: [u8; 8]) {
-  require bytes.load_le64(0) == word
-
-  claim word.le_bytes() == bytes
-}
-
-proof fn checksum_joins(a: [u8], b: [u8]) {
-  claim crc.crc32c_of(crc.crc32c_of(0, a), b) == crc.crc32c_of(0, a + b)
 }
 
 // Making the same change to two bytes that are 13 apart always changes the checksum.
@@ -192,9 +166,6 @@ proof fn change_spreads(start: u32, a: [u8], b: [u8], at: Int, count: Int) {
   if count > 1 { change_spreads(start, a, b, at, count - 1) }
   xor_shows_difference(register(start, a, at), register(start, b, at))
   prove if count > 1 { a[last] ^ b[last] == 0 }
-  unfold spread(a[at] ^ b[at], count) 1
-  feeds_a_byte(start, a, last)
-  feeds_a_byte(start, b, last)
   step_is_linear(register(start, a, last), a[last], register(start, b, last), b[last])
 }
 
@@ -205,7 +176,7 @@ proof fn step_is_linear(x: u32, a: u8, y: u32, b: u8) {
 proof fn no_change_cancels(a: u8, b: u8) {
   require a != b
 
-  claim step(spread(a ^ b, 13), a ^ b) != 0 by { unfold spread(a ^ b, 13) 13 }
+  claim step(spread(a ^ b, 13), a ^ b) != 0
 }
 
 // The same bytes never bring two checksums together.
