@@ -5,8 +5,8 @@ None.
 
 ## Rules that must always hold
 1. Two ends with the same map and counter always pick the same channel, even if they were built from different versions. So the hop sequence and the bytes of polls, replies and beacons never change.
-2. The map never shrinks below its minimum size.
-3. The worst-scoring channels are retired first, and every retired channel gets tested again.
+2. The map never shrinks below its minimum size. So a base refuses to bar a set that would leave fewer channels than that.
+3. Of the channels that aren't barred, the worst-scoring are retired first. Every retired or barred channel gets tested again.
 4. A map change is announced ahead of time, and ends that heard of it switch in the same slot.
 5. A headset that missed a change finds its base on the rescue channels.
 6. Every sample either arrives once, in order and unchanged, or is counted in a gap of exact length. That holds across late starts, slips and searches.
@@ -15,6 +15,9 @@ None.
 9. A headset transmits only in reply to a good poll. A base sends its one extra frame, the beacon, only while it's down, and that never changes a score.
 10. After a late start or a slip, a base that polls in every slot takes a reply within 250 slots if the band is clear, and within 500 if any one rescue channel is. That holds for all settings and maps.
 11. Searching doesn't strand a headset whose count was right. With default settings it's back within 100 slots of an outage's end, even if the rescue channels stay jammed.
+12. No map that the base chooses has a channel that's barred at the time, even to make up the minimum.
+13. Giving the base a set to bar changes no score, and no map that it has announced. A set that's refused changes nothing, and doesn't panic.
+14. A base on which nothing has ever been barred gives exactly the answers that it gave before there were bars.
 
 ## Other rules
 - An unbroken run of unanswered polls counts at most once against each channel, so one outage adds at most 1 to a score. Many outages with few replies between them can shrink the map to its minimum, even in a clear band.
@@ -31,3 +34,6 @@ None.
 - A headset that counts slots takes a beacon's number whether it's joined or searching. A refused poll doesn't keep it joined.
 - While it searches, it still answers a poll that fits its old count. Until its first beacon it has no such count, and refuses every poll as `:damaged`.
 - No slot follows 2^56, so a headset whose count passes that forgets it, and is searching at once.
+- Only the set that's barred when a map is chosen counts. A channel that's barred and freed between two reviews never leaves the map.
+- A set may list its channels in any order, and more than once. If it has channels outside the band, the refusal names the first of them, even if the set is also too large.
+- Scores have no say in whether a set is taken. Barring the only channels that work leaves a map of spoiled ones.
