@@ -14,6 +14,9 @@ pub type Base {
   pub readonly plan: Plan,
   scores: Scores,
 
+  // The channels to leave out of each map that's chosen.
+  pub readonly barred: ChannelSet = ChannelSet {},
+
   // Every earlier sample has been delivered, or reported in a gap.
   pub readonly wanted: SampleNumber = 0,
 
@@ -25,6 +28,7 @@ pub type Base {
   pub readonly latest_reply: Slot? = none,
 }
   claim @plan.suits(@settings) and @plan.switch_at < @free_slot + notice_slots
+  claim @settings.can_spare(@barred)
   claim if @unanswered is some(sent) { sent.slot == @free_slot - 1 }
   claim if @latest_reply is some(latest) { latest < @free_slot }
 
@@ -34,6 +38,7 @@ pub fn Base.new(settings: Settings) -> Base {
   claim result.settings == settings and result.wanted == 0 and result.free_slot == 0
   claim result.scores.is_blank() and result.unanswered == none and result.latest_reply == none
   claim every slot: Slot { result.map(slot) == settings.band() }
+  claim result.barred.size() == 0
   claim never allocates
 
   Base { settings, plan: Plan.first(settings), scores: Scores.new() }
@@ -93,14 +98,19 @@ pub fn Base.poll(edit self, slot: Slot) -> Frame {
 
   // Each new map comes from the scores, so the claims of `revise` hold for it.
   claim if slot >= old @plan.switch_at {
-    @plan.next_map == @scores.revise(@settings, @plan.map) and @plan.switch_at == slot + 64
+    @plan.next_map == @scores.revise(@settings, @plan.map, @barred) and @plan.switch_at == slot + 64
   }
 
-  // No channel is retired while one that scores worse is kept.
+  // No map that's chosen has a barred channel.
+  claim every channel in 0..64 {
+    if slot >= old @plan.switch_at and @barred.has(channel) { not @plan.next_map.has(channel) }
+  }
+
+  // Unless it's barred, no channel is retired while one that scores worse is kept.
   claim every retired in 0..@settings.channel_count {
     if slot >= old @plan.switch_at and @plan.map.has(retired) and not @plan.next_map.has(retired) {
       every kept in 0..@settings.channel_count {
-        if @plan.next_map.has(kept) { @score(kept) <= @score(retired) }
+        if @plan.next_map.has(kept) { @score(kept) <= @score(retired) or @barred.has(retired) }
       }
     }
   }
@@ -114,6 +124,7 @@ pub fn Base.poll(edit self, slot: Slot) -> Frame {
   claim @unanswered == SentPoll { slot, channel: @channel(slot) }
   claim wire.is_poll(@settings, slot, result.bytes(), wire.Poll { wanted: @wanted, plan: @plan })
   claim @wanted == old @wanted and @settings == old @settings and @latest_reply == old @latest_reply
+  claim @barred == old @barred
   claim terminates
   claim never panics
   claim never allocates
@@ -124,7 +135,8 @@ pub fn Base.poll(edit self, slot: Slot) -> Frame {
   // Each switch is followed at once by the review that decides the next one.
   if slot >= @plan.switch_at {
     map = @plan.next_map
-    @plan = Plan { map, next_map: @scores.revise(@settings, map), switch_at: slot + notice_slots }
+    next_map = @scores.revise(@settings, map, @barred)
+    @plan = Plan { map, next_map, switch_at: slot + notice_slots }
   }
 
   @unanswered = SentPoll { slot, channel: @plan.channel_at(@settings, slot) }
@@ -137,6 +149,7 @@ pub fn Base.receive(edit self, frame: [u8]) -> Delivery fails Refusal {
 
   claim if fails { identical(self, old self) }
   claim @plan == old @plan and @settings == old @settings and @free_slot == old @free_slot
+  claim @barred == old @barred
 
   // It takes just the replies to the latest poll that go on from the samples that it has.
   claim succeeds

@@ -45,13 +45,17 @@ pub fn Scores.record_failure(edit self, channel: Channel) {
   @histories[channel] = (@histories[channel] <<% 1) | 1
 }
 
-// Returns the map that should follow this one.
-pub fn Scores.revise(self, settings: Settings, map: ChannelSet) -> ChannelSet {
+// Returns the map that should follow this one. Barred channels are left out, and the rest are
+// judged by their scores.
+pub fn Scores.revise(self, settings: Settings, map: ChannelSet, barred: ChannelSet) -> ChannelSet {
+  require settings.can_spare(barred)
+
   claim settings.allows(result)
+  claim every channel in 0..64 { not (result.has(channel) and barred.has(channel)) }
 
   // No channel is retired while one that scores worse is in the new map.
   claim every retired in 0..settings.channel_count {
-    if map.has(retired) and not result.has(retired) {
+    if map.has(retired) and not result.has(retired) and not barred.has(retired) {
       every kept in 0..settings.channel_count {
         if result.has(kept) { @score(kept) <= @score(retired) }
       }
@@ -60,7 +64,9 @@ pub fn Scores.revise(self, settings: Settings, map: ChannelSet) -> ChannelSet {
 
   // A channel that works is never retired, and one that has recovered always comes back.
   claim every channel in 0..settings.channel_count {
-    if @score(channel) <= 2 or map.has(channel) and @score(channel) < 5 { result.has(channel) }
+    if @score(channel) <= 2 or map.has(channel) and @score(channel) < 5 {
+      result.has(channel) or barred.has(channel)
+    }
   }
 
   // A spoiled channel is only used if the map would be too small without it.
@@ -68,21 +74,22 @@ pub fn Scores.revise(self, settings: Settings, map: ChannelSet) -> ChannelSet {
     if result.has(channel) and @score(channel) >= 5 { result.size() == settings.min_map_size }
   }
 
-  // A channel that's spoiled or hasn't recovered is only there to make up the minimum. None that's
-  // left out scores better, so a map at its minimum can't be stuck on the worst ones.
+  // A channel that's spoiled or hasn't recovered is only there to make up the minimum. None that
+  // could take its place scores better, so a map at its minimum can't be stuck on the worst ones.
   claim every filler in 0..settings.channel_count {
     if result.has(filler) and @score(filler) >= (if map.has(filler) { 5 } else { 3 }) {
       result.size() == settings.min_map_size and every other in 0..settings.channel_count {
-        result.has(other) or @score(filler) <= @score(other)
+        result.has(other) or barred.has(other) or @score(filler) <= @score(other)
       }
     }
   }
 
-  fit = @fit_channels(settings, map)
+  usable = settings.band().without(barred)
+  fit = @fit_channels(settings, map).without(barred)
   var revised = fit
   while revised.size() < settings.min_map_size {
     decreases settings.min_map_size - revised.size()
-    invariant revised.is_within(settings.band())
+    invariant revised.is_within(usable)
     invariant revised == fit or revised.size() <= settings.min_map_size
 
     // The map only grows, so every fit channel stays in it.
@@ -90,16 +97,16 @@ pub fn Scores.revise(self, settings: Settings, map: ChannelSet) -> ChannelSet {
       if fit.has(channel) { revised.has(channel) }
     }
 
-    // Each channel that makes up the minimum scores no worse than any that's left out.
+    // Each channel that makes up the minimum scores no worse than any usable one that's left out.
     invariant every added in 0..settings.channel_count {
       if revised.has(added) and not fit.has(added) {
         every other in 0..settings.channel_count {
-          revised.has(other) or @score(added) <= @score(other)
+          revised.has(other) or barred.has(other) or @score(added) <= @score(other)
         }
       }
     }
 
-    revised.add(@best_outside(revised, settings, map))
+    revised.add(@best_of(usable.without(revised), settings, map))
   }
 
   revised
@@ -124,19 +131,19 @@ fn Scores.is_fit(self, channel: Channel, map: ChannelSet) -> Bool {
   if map.has(channel) { @score(channel) < retire_score } else { @score(channel) <= restore_score }
 }
 
-// Returns the best channel that isn't yet chosen. A tie goes to one that's in the map, so that the
-// map doesn't change for nothing, and then to the lowest.
-fn Scores.best_outside(self, chosen: ChannelSet, settings: Settings, map: ChannelSet) -> Channel {
-  require chosen.size() < settings.channel_count
+// Returns the best of these channels. A tie goes to one that's in the map, so that the map doesn't
+// change for nothing, and then to the lowest.
+fn Scores.best_of(self, candidates: ChannelSet, settings: Settings, map: ChannelSet) -> Channel {
+  require candidates.size() > 0
 
-  claim result < settings.channel_count and not chosen.has(result)
+  claim candidates.has(result)
   claim every other in 0..settings.channel_count {
-    chosen.has(other) or @score(result) <= @score(other)
+    if candidates.has(other) { @score(result) <= @score(other) }
   }
 
-  var best = settings.band().without(chosen).member(0)
+  var best = candidates.member(0)
   for channel in 0..settings.channel_count {
-    if not chosen.has(channel) and @cost(channel, map) < @cost(best, map) { best = channel }
+    if candidates.has(channel) and @cost(channel, map) < @cost(best, map) { best = channel }
   }
 
   best

@@ -30,3 +30,8 @@ pub fn Settings.band(self) -> ChannelSet { ChannelSet.below(@channel_count) }
 pub fn Settings.allows(self, map: ChannelSet) -> Bool {
   map.is_within(@band()) and map.size() >= @min_map_size
 }
+
+// Whether the band has enough channels for a map without these.
+pub fn Settings.can_spare(self, channels: ChannelSet) -> Bool {
+  @band().without(channels).size() >= @min_map_size
+}
