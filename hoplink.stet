@@ -6,6 +6,8 @@
 //
 // A CountingHeadset needs no slot numbers. Call its `begin_slot` as each slot begins, and have the
 // base send its `beacon` too, whenever it has one.
+//
+// To keep the map off channels that other equipment uses, give them to the base's `bar`.
 
 pub module
 
@@ -22,6 +24,7 @@ import ./link/plan
 import ./link/settings
 import ./link/wire
 
+pub type BarRefusal = base.BarRefusal
 pub type Base = base.Base
 pub type Channel = channels.Channel
 pub type ChannelSet = channels.ChannelSet

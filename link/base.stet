@@ -34,6 +34,18 @@ pub type Base {
 
 data SentPoll { slot: Slot, channel: Channel }
 
+// Why a base didn't take a set of channels to bar.
+pub type BarRefusal = outside_band(Int) | too_few_left
+
+BarRefusal is Shown {
+  fn text(self) -> Text {
+    match self {
+      :outside_band(channel) => "channel {channel} is outside the band"
+      :too_few_left => "fewer than min_map_size channels would be left"
+    }
+  }
+}
+
 pub fn Base.new(settings: Settings) -> Base {
   claim result.settings == settings and result.wanted == 0 and result.free_slot == 0
   claim result.scores.is_blank() and result.unanswered == none and result.latest_reply == none
@@ -66,6 +78,39 @@ pub fn Base.score(self, channel: Channel) -> Int {
   claim result == @scores.failures(channel) and 0 <= result <= 8
 
   @scores.score(channel)
+}
+
+// Leaves these channels out of each map that's chosen from now on, in place of those that were
+// barred before. Rescue and probe slots still visit them. If it fails, the old set stays in force.
+//
+// It takes plain numbers, so that one that no ChannelSet could hold is refused like any other.
+pub fn Base.bar(edit self, channels: [Int]) fails BarRefusal {
+  claim if fails { identical(self, old self) }
+  claim identical(self, Base { ..old self, barred: @barred })
+  claim if succeeds {
+    every channel in 0..64 { @barred.has(channel) == channels.has(channel) }
+  }
+
+  // It takes just the sets that are in the band, and leave enough of it for a map.
+  spec is_in_band = every channel in channels { 0 <= channel < old @settings.channel_count }
+  claim if not is_in_band { fails }
+  claim every set: ChannelSet {
+    if is_in_band and every channel in 0..64 { set.has(channel) == channels.has(channel) } {
+      succeeds == (@settings.channel_count - set.size() >= @settings.min_map_size)
+    }
+  }
+
+  claim never panics
+  claim never allocates
+
+  var barred = ChannelSet {}
+  for channel in channels {
+    if not (0 <= channel < @settings.channel_count) { fail :outside_band(channel) }
+    barred.add(channel)
+  }
+
+  if not @settings.can_spare(barred) { fail :too_few_left }
+  @barred = barred
 }
 
 // Returns whether the base is up in a slot, from the latest poll's on. It is in a slot in which it

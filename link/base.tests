@@ -163,6 +163,65 @@ test "an unanswered poll is one failure, which is counted at the next poll" {
   for channel in 0..64 { expect base.score(channel) == Int(channel == used) }
 }
 
+test "a new set of barred channels replaces the old one" {
+  var base = Base.new(usual)
+  expect base.barred.bits == 0
+  base.bar([3, 0, 3])
+  expect base.barred.bits == 0b1001
+  base.bar([39])
+  expect base.barred.bits == 1 << 39
+  base.bar([])
+  expect base.barred.bits == 0
+}
+
+test "a set with a channel outside the band is refused, and changes nothing" {
+  count = each<u8>(40, 64)
+  outside = each(Int(count), 64, 65, 256, -1, Int.max_value(), Int.min_value())
+  var base = Base.new(Settings { ..usual, channel_count: count })
+  base.bar([count - 1])
+  before = base
+  expect base.bar([5, outside, 99]) fails :outside_band(named) and named == outside
+  expect base == before
+}
+
+test "a set has to leave enough channels for the smallest map" {
+  (count, minimum) = each<(u8, u8)>((40, 8), (40, 40), (64, 1), (1, 1))
+  var base = Base.new(Settings {
+    ..usual,
+    channel_count: count,
+    min_map_size: minimum,
+    rescue_channels: [0, 0, 0],
+  })
+
+  // A channel that's listed twice counts once.
+  most = List.filled_by(count - minimum, channel => channel)
+  base.bar(most + most)
+  before = base
+  expect base.bar(most + [count - 1]) fails :too_few_left
+  expect base.bar(most + [count - 1, count]) fails :outside_band(_)
+  expect base == before
+
+  _ = base.poll(0)
+  expect base.map(64) == base.settings.band().without(base.barred)
+  expect base.map(64).size() == minimum
+}
+
+test "a refusal to bar says why" {
+  expect "{BarRefusal.outside_band(40)}" == "channel 40 is outside the band"
+  expect "{BarRefusal.too_few_left}" == "fewer than min_map_size channels would be left"
+}
+
+test "a bar between a poll and its reply changes no score or plan, and loses no reply" {
+  var base = Base.new(usual), headset = Headset.new(usual)
+  _ = base.poll(0)
+  reply = reply_in(1, edit base, edit headset)
+  before = base
+  base.bar([base.channel(0), base.channel(1)])
+  expect base.scores == before.scores and base.plan == before.plan
+  _ = base.receive(reply.bytes())
+  expect base.score(base.channel(0)) == 1 and base.score(base.channel(1)) == 0
+}
+
 // What happens in a slot, or between two.
 type Turn = answered | answered_twice | after_a_gap | unanswered | damaged | skipped(u16)
 
