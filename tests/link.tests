@@ -14,6 +14,7 @@ type Rig {
   received: Int = 0,
   lost: Int = 0,
   gaps: List<(Int, Int)> = [],
+  barred: List<Int> = [],
 }
 
 fn Rig.new(settings: Settings, seed: Int = 1) -> Rig {
@@ -32,12 +33,28 @@ fn Rig.push(edit self, count: Int) {
   }
 }
 
+// Offers the base a set to bar, and checks that it takes just those that it can honor.
+fn Rig.bar(edit self, channels: [Int]) {
+  band = span(0, @base.settings.channel_count - 1)
+  if channels.first_where(channel => not band.has(channel)) is some(outside) {
+    expect @base.bar(channels) fails :outside_band(named) and named == outside
+  } else if band.count(channel => not channels.has(channel)) < @base.settings.min_map_size {
+    expect @base.bar(channels) fails :too_few_left
+  } else {
+    @base.bar(channels)
+    @barred = channels
+  }
+
+  for channel in 0..64 { expect @base.barred.has(channel) == @barred.has(channel) }
+}
+
 // Runs some slots, checks the rules in each, and returns how many of them got a reply.
 fn Rig.run(edit self, slots: Int, samples_per_slot: Int = 1) -> Int {
   settings = @base.settings
   var replies = 0
   for slot in @slot..@slot + slots {
     @push(samples_per_slot)
+    is_review = slot >= @base.plan.switch_at
     is_answered = @lab.run_slot(slot, edit @base, edit @headset, event => match event {
       :gap(first, length) => {
         expect first == @received + @lost and length > 0
@@ -53,6 +70,10 @@ fn Rig.run(edit self, slots: Int, samples_per_slot: Int = 1) -> Int {
     replies += Int(is_answered)
     expect @base.map(slot).size() >= settings.min_map_size
     expect @headset.map(slot).size() >= settings.min_map_size
+    if is_review {
+      expect not @barred.any(channel => @base.plan.next_map.has(channel))
+    }
+
     if is_answered { expect @headset.plan == @base.plan }
     if @headset.map(slot) == @base.map(slot) {
       expect @headset.channel(slot) == @base.channel(slot)
@@ -220,6 +241,22 @@ test "a headset that's deaf for a whole announcement misses the change, and reco
   expect rig.headset.map(rig.slot) == rig.base.map(rig.slot)
 }
 
+test "a headset that misses a bar follows from the next rescue slot" {
+  var rig = Rig.new(usual)
+  rig.bar(span(8, 39))
+  _ = rig.run(200)
+
+  // It hears nothing of the move to a map that has no channel in common with its own.
+  rig.lab.set_loss(0, 39, 1.0)
+  rig.bar(span(0, 31))
+  expect rig.run(200) == 0
+  expect rig.channels_in_use() == span(32, 39) and rig.headset.map(rig.slot).has(0)
+
+  rig.lab.set_loss(0, 39, 0.0)
+  expect rig.run(16) >= 1
+  expect rig.run(100) == 100 and rig.received + rig.lost == rig.pushed
+}
+
 // Runs just the slots that README.md says not to skip, and every `stride`th one.
 fn Rig.run_sparsely(edit self, slots: Int, stride: Int) {
   end = @slot + slots
@@ -244,7 +281,7 @@ test "a base that skips all the slots it may still leaves a jammed map" {
   expect rig.headset.map(rig.slot) == rig.base.map(rig.slot)
 }
 
-type Step = run(u8) | push(u8) | sleep(u16) | interfere(Channel, Channel, u8)
+type Step = run(u8) | push(u8) | sleep(u16) | interfere(Channel, Channel, u8) | bar(List<u8>)
 
 test "whatever happens, every sample arrives or is in a gap" (
   link_id: u32,
@@ -266,6 +303,7 @@ test "whatever happens, every sample arrives or is in a gap" (
       :push(samples) => rig.push(samples)
       :sleep(slots) => rig.slot += slots
       :interfere(a, b, level) => rig.lab.set_loss(min(a, b), max(a, b), F64(level % 4 + 1) / 4.0)
+      :bar(numbers) => rig.bar(numbers.map(number => Int(number % (count + 1))))
     }
   }
 
