@@ -1,5 +1,5 @@
 // The end that receives samples. It scores the channels, and decides the map for both ends.
-import ./channels { Channel, ChannelSet }
+import ./channels { Channel, ChannelSet, lists_one_set }
 import ./contact { is_in_contact }
 import ./delivery { Delivery }
 import ./hop { Slot, channel_for }
@@ -87,15 +87,13 @@ pub fn Base.score(self, channel: Channel) -> Int {
 pub fn Base.bar(edit self, channels: [Int]) fails BarRefusal {
   claim if fails { identical(self, old self) }
   claim identical(self, Base { ..old self, barred: @barred })
-  claim if succeeds {
-    every channel in 0..64 { @barred.has(channel) == channels.has(channel) }
-  }
+  claim if succeeds { @barred.is_listed_by(channels) }
 
   // It takes just the sets that are in the band, and leave enough of it for a map.
   spec is_in_band = every channel in channels { 0 <= channel < old @settings.channel_count }
   claim if not is_in_band { fails }
   claim every set: ChannelSet {
-    if is_in_band and every channel in 0..64 { set.has(channel) == channels.has(channel) } {
+    if is_in_band and set.is_listed_by(channels) {
       succeeds == (@settings.channel_count - set.size() >= @settings.min_map_size)
     }
   }
@@ -104,9 +102,18 @@ pub fn Base.bar(edit self, channels: [Int]) fails BarRefusal {
   claim never allocates
 
   var barred = ChannelSet {}
-  for channel in channels {
+  for at, channel in channels {
+    invariant barred.is_within(@settings.band())
+    invariant every other in 0..64 { barred.has(other) == channels[..at].has(other) }
+
     if not (0 <= channel < @settings.channel_count) { fail :outside_band(channel) }
     barred.add(channel)
+  }
+
+  prove every set: ChannelSet {
+    if set.is_listed_by(channels) { set == barred }
+  } by {
+    lists_one_set(channels, set, barred)
   }
 
   if not @settings.can_spare(barred) { fail :too_few_left }
@@ -164,6 +171,10 @@ pub fn Base.poll(edit self, slot: Slot) -> Frame {
   claim match old @unanswered {
     some(sent) => @scores.adds_failure(old @scores, sent.channel)
     none => identical(@scores, old @scores)
+  }
+
+  claim every channel in 0..64 {
+    0 <= @score(channel) - (old self).score(channel) <= Int((old @unanswered)?.channel == channel)
   }
 
   claim @unanswered == SentPoll { slot, channel: @channel(slot) }

@@ -29,6 +29,7 @@ pub fn ChannelSet.without(self, other: ChannelSet) -> ChannelSet {
   }
 
   claim if @size() > other.size() { result.size() > 0 }
+  claim if other.is_within(self) { result.size() == @size() - other.size() }
 
   ChannelSet { bits: @bits & ~other.bits }
 }
@@ -67,4 +68,18 @@ fn ChannelSet.count_below(self, limit: Int) -> Int {
 
 proof fn counts_each_member(set: ChannelSet, channel: Channel) {
   claim set.count_below(channel + 1) == set.count_below(channel) + Int(set.has(channel)) by bits
+}
+
+// Whether this set has just the channels that are in the list. This is for the claims.
+pub spec fn ChannelSet.is_listed_by(self, channels: [Int]) -> Bool {
+  every channel in 0..64 { @has(channel) == channels.has(channel) }
+}
+
+pub proof fn lists_one_set(channels: [Int], a: ChannelSet, b: ChannelSet) {
+  claim if a.is_listed_by(channels) and b.is_listed_by(channels) { a == b }
+
+  if a.bits != b.bits {
+    differing = ChannelSet { bits: a.bits ^ b.bits }.member(0)
+    prove a.has(differing) != b.has(differing)
+  }
 }

@@ -39,6 +39,9 @@ pub fn Scores.record_success(edit self, channel: Channel) {
 // unbroken run of failures, however long, counts only once against each channel.
 pub fn Scores.record_failure(edit self, channel: Channel) {
   claim @adds_failure(old self, channel)
+  claim every other in 0..64 {
+    0 <= @failures(other) - (old self).failures(other) <= Int(other == channel)
+  }
 
   if @blamed.has(channel) { return }
   @blamed.add(channel)
