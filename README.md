@@ -98,13 +98,44 @@ If the base polls in every slot and sends its beacons, it takes a reply within t
 | Any one rescue channel | 500 | The same |
 | All but the rescue channels | 100 | Default settings, and a count that's still right |
 
+### Barring channels
+To keep the map off channels that other equipment uses, give them to the base, at any time. Nothing is set on the headset.
+
+```stet
+import radio/hoplink { Base, Settings }
+
+fn main() {
+  var base = Base.new(Settings { link_id: 7, sample_size: 2 })
+  base.bar([10, 11, 12, 13, 14])
+  base.bar([5, 40]) catch refusal { Console.print("refused: {refusal}") }
+  _ = base.poll(0)
+  Console.print("{base.barred.size()} barred, and {base.map(64).size()} in the map from slot 64")
+}
+```
+It prints `refused: channel 40 is outside the band` and `5 barred, and 35 in the map from slot 64`.
+
+- Each set replaces the last, and `bar([])` lifts every bar. `barred` is the set that the base last took. A new base has nothing barred, so give the set again after a restart.
+- `bar` fails with a `BarRefusal`, and the old set stays. That's `:outside_band(channel)`, or `:too_few_left` if fewer than `min_map_size` channels would be left.
+- Barring changes no score. Once its bar is lifted, a channel that has left the map comes back at a score of 2 or less, like any other.
+
+**A bar takes 65 to 128 slots to come into force,** counted from the latest poll, if the base polls in every slot. It waits for the next map to be chosen, and then for that map's 64 slots of notice. If the base skips or pauses, that map is chosen at its first poll in or after slot `plan.switch_at`. A set that's given before the first poll is in force 64 slots after that poll, and until then the map is the whole band.
+
+**A barred channel is still visited,** and those tries are scored:
+
+| Visit | How often | With the defaults |
+|-|-|-|
+| A probe slot, for every channel | Once in 16 × `channel_count` slots | Once in 640 |
+| A rescue slot too, for a rescue channel | Once in 48 slots, for each time that it's in `rescue_channels` | Once in 48 on 0, 20 and 39 |
+
+A visit is a poll and any reply, and a beacon too while the base is down. A searching headset still listens on a barred rescue channel, but transmits only to answer a poll. If you can, choose rescue channels that you won't need to bar.
+
 ### Trying it
 `radio/hoplink/lab` has simulated channels, each with a chance of loss that you set. demo/main.stet uses them to show the map as Wi-Fi comes and goes, and then a late start and a slip. Build it with `stet build demo/main.stet -o tmp/demo`, and run `tmp/demo`. bench/main.stet streams for a day of 1 ms slots, which took about 100 ns a slot for both ends together.
 
 ## How it works
 - **Slots.** In each slot the base sends a poll, and a headset that hears it replies with its oldest samples. link/wire.stet has the format.
 - **Hops.** In 14 slots of every 16, a hash of the link's id and the slot picks a channel from the map. Of the other two, the rescue slot takes the rescue channels in turn, and the probe slot takes every channel in turn, retired or not.
-- **Scores.** A score is the failures in a channel's last 8 tries. At 5 it's retired, and at 2 it comes back. If that leaves too few, the best of the rest make up the minimum.
+- **Scores.** A score is the failures in a channel's last 8 tries. At 5 it's retired, and at 2 it comes back. If that leaves too few, the best of the rest make up the minimum. Barred channels are left out of both choices.
 - **Changes.** Every 64 slots, the base chooses the map that will start 64 slots later. Each poll has both maps and the countdown.
 - **Searching.** A searching headset waits on one rescue channel for 48 slots, in which the base comes there once. Then it hops by its old count for 16, in case that's right, and moves on to the next rescue channel. A beacon gives it the number, and the next poll that it hears gives it the maps.
 
@@ -118,11 +149,17 @@ These hold for all settings.
 
 **Scores and maps**
 - `score` is the number of failures in the channel's last 8 tries. A reply that's taken is a success for its poll's channel, with or without a gap. A poll that got none is a failure when the next is sent, unless its channel has already failed since the last success on any channel. Nothing else changes a score.
-- A review never retires a channel while keeping one that scores worse. It keeps every channel of the map that scores under 5, and brings back every one that scores 2 or less.
-- Any other channel is in the new map only to reach the minimum, and scores no worse than any that's left out.
+- Of the channels that aren't barred, a review never retires one while keeping one that scores worse. It keeps every one in the map that scores under 5, and brings back every one that scores 2 or less.
+- Any other channel is in the new map only to reach the minimum, and scores no worse than any unbarred one that's left out.
 - Neither end's map is ever below the minimum size, whatever frames it hears.
 - A change is decided 64 slots before it takes effect, and isn't altered after that.
 - A headset that hears any one poll from its base then has the base's plan. If the base goes on polling in every slot and the headset hears no more, they're still on the same channel up to the announced switch, and for 64 slots from it.
+
+**Bars**
+- No map that the base chooses has a channel that's barred at the time.
+- `bar` takes just the sets that are within the band and leave at least `min_map_size` channels. `barred` is then exactly that set, and nothing else has changed. A refusal changes nothing. `bar` never panics or allocates.
+- A new base has nothing barred, and polling and receiving leave the set alone.
+- If the base takes a set and no other after it, and polls in every slot, the map has none of its channels from 128 slots after the latest poll. The base is then on one only in that channel's rescue and probe slots.
 
 **Samples**
 - When a poll and its reply get through undamaged, both are taken. The gap is exactly the samples that the base never got and the headset no longer has. Deliveries never overlap or leave a hole.
@@ -162,9 +199,11 @@ Pushing more than 2^56 samples is tested to panic too.
 
 ## What's only tested
 - That the link learns: jammed channels are retired, cleared ones come back, and one outage leaves a clear band's map alone.
+- That a base on which nothing is barred gives the same channels, scores and maps as before there were bars, on three recorded runs.
+- Which refusal a set to bar gets.
 - That a tie between channels goes to the one in the map, and then to the lowest.
 - That a frame is refused if it's cut short, unless its last four bytes happen to be a good checksum. Also which refusal a frame gets.
 - That the hop sequence and the frames' bytes match answers that a separate program worked out.
 - That a restarted `CountingHeadset` finds the number in time, and that a `CountingHeadset`'s replies have the same bytes as a `Headset`'s.
 - That hops are spread evenly, the headsets' sizes, the examples above, and the simulated lab.
-- Whole runs, with generated settings, interference and slips, in which every sample has to arrive or be in a gap.
+- Whole runs, with generated settings, interference, and bars or slips, in which every sample has to arrive or be in a gap.
