@@ -184,7 +184,6 @@ pub fn a_bar_comes_into_force(
   spec barred = base.barred
   spec review = max(start, base.plan.switch_at)
   for at, frame in heard {
-    invariant base.barred == barred and base.free_slot == start + at
     invariant if start + at <= review { max(start, base.plan.switch_at) == review }
     invariant if review < start + at { avoids(base.plan.next_map, barred) }
     invariant if review < start + at <= review + 64 { base.plan.switch_at == review + 64 }

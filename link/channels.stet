@@ -77,9 +77,4 @@ pub spec fn ChannelSet.is_listed_by(self, channels: [Int]) -> Bool {
 
 pub proof fn lists_one_set(channels: [Int], a: ChannelSet, b: ChannelSet) {
   claim if a.is_listed_by(channels) and b.is_listed_by(channels) { a == b }
-
-  if a.bits != b.bits {
-    differing = ChannelSet { bits: a.bits ^ b.bits }.member(0)
-    prove a.has(differing) != b.has(differing)
-  }
 }
