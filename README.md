@@ -140,26 +140,26 @@ A visit is a poll and any reply, and a beacon too while the base is down. A sear
 - **Searching.** A searching headset waits on one rescue channel for 48 slots, in which the base comes there once. Then it hops by its old count for 16, in case that's right, and moves on to the next rescue channel. A beacon gives it the number, and the next poll that it hears gives it the maps.
 
 ## What's proved
-These hold for all settings.
+These hold for all settings. The rules on channels, maps and samples are about a `Headset`. For a `CountingHeadset`, see "Finding the base" and "Frames".
 
 **Channels**
 - Two ends with the same settings, map and slot pick the same channel. Outside rescue and probe slots, it's in the map.
 - That channel is the one that the definition in link/hop.stet gives, so any two versions that keep to the definition agree.
-- Whatever their maps, both ends are on each rescue channel together at least once in any 48 slots. They're on each of the band's channels at least once in any 16 × `channel_count` slots. In those slots, `slot + link_id` is a multiple of 8. Polling in them is up to the caller.
+- Whatever their maps, the ends meet on each rescue channel at least once in any 48 slots, and on each of the band's channels at least once in any 16 × `channel_count`. In those slots, `slot + link_id` is a multiple of 8. Polling in them is up to the caller.
 
 **Scores and maps**
 - `score` is the number of failures in the channel's last 8 tries. A reply that's taken is a success for its poll's channel, with or without a gap. A poll that got none is a failure when the next is sent, unless its channel has already failed since the last success on any channel. Nothing else changes a score.
-- Of the channels that aren't barred, a review never retires one while keeping one that scores worse. It keeps every one in the map that scores under 5, and brings back every one that scores 2 or less.
+- Barred channels aside, a new map never retires a channel while keeping one that scores worse. It keeps every channel of the old map that scores under 5, and brings back every one that scores 2 or less.
 - Any other channel is in the new map only to reach the minimum, and scores no worse than any unbarred one that's left out.
-- Neither end's map is ever below the minimum size, whatever frames it hears.
+- Neither end's map is ever below the minimum size, whatever frames it hears. That holds for a `CountingHeadset` too.
 - A change is decided 64 slots before it takes effect, and isn't altered after that.
 - A headset that hears any one poll from its base then has the base's plan. If the base goes on polling in every slot and the headset hears no more, they're still on the same channel up to the announced switch, and for 64 slots from it.
 
 **Bars**
-- No map that the base chooses has a channel that's barred at the time.
+- No map has a channel that was barred when the base chose it. A base's first map isn't chosen: it's the whole band.
 - `bar` takes just the sets that are within the band and leave at least `min_map_size` channels. `barred` is then exactly that set, and nothing else has changed. A refusal changes nothing. `bar` never panics or allocates.
 - A new base has nothing barred, and polling and receiving leave the set alone.
-- If the base takes a set and no other after it, and polls in every slot, the map has none of its channels from 128 slots after the latest poll. The base is then on one only in that channel's rescue and probe slots.
+- A bar is in force within 128 slots of the last poll before it, if the base skips no slot from that poll on and the set isn't replaced. The base is then on a barred channel only in that channel's rescue and probe slots.
 
 **Samples**
 - When a poll and its reply get through undamaged, both are taken. The gap is exactly the samples that the base never got and the headset no longer has. Deliveries never overlap or leave a hole.
@@ -168,10 +168,10 @@ These hold for all settings.
 - An unacknowledged sample is dropped only when the queue is full.
 
 **Finding the base**
-- A base is up, and a `CountingHeadset` is joined, just as described above. While joined, the headset is on the channel that a `Headset` with its maps would pick for its count.
+- A base is up, and a `CountingHeadset` is joined, just as described above. While joined, the headset is on the channel that a `Headset` with its maps would pick for its count, and each poll that it takes gives it the base's maps.
 - A base has a beacon just while it's down, and making one changes nothing. A `CountingHeadset` takes every good beacon of its link, and then has exactly that slot's number. Nothing else sets its count, which otherwise goes up by one as each slot begins, until it passes 2^56.
 - From any count and any two maps, the base takes a reply within 239 slots if the band is clear, and within 367 if any one rescue channel is.
-- On a band of 40 channels, with all clear but 0, 20 and 39, it takes one within 64 slots from a headset that has joined before and whose count is still right.
+- If the headset has joined before and its count is still right, the base takes a reply within 64 slots, on a band of 40 channels with all clear but 0, 20 and 39.
 - After any mix of pushes, late starts, slips, losses and restarts, each delivery starts at the first sample that this base hasn't delivered or put in a gap. Its gap is just the samples that the headset no longer has, and each sample has the bytes that were pushed under its number. A restarted headset never answers a base that has its earlier samples.
 
 **Frames**
@@ -185,10 +185,12 @@ These hold for all settings.
 The laws that span several calls are in proved.stet, session.stet, joining.stet, counting_session.stet and link/refusals.stet.
 
 ### Where the proofs stop
-- The laws about both ends take two that were made from the same settings. Those about a `Headset` take it that both are given the same slot numbers. Unless they say otherwise, neither has restarted.
-- The laws about samples take it that a frame arrives whole or is refused. Damage to several bytes gets past a 32-bit checksum about once in four billion times, and a forger always can.
-- They say what happens when a frame gets through, and not that one ever will.
-- The times to find the base take it that the base polls and sends its beacons in every slot, that a clear channel loses nothing, and that there's no further slip. The base may have restarted, and it has more than 500 slots left before 2^56.
+- The laws about both ends assume that they were made from the same settings, and that a `Headset` is given the same slot numbers as its base. Unless they say otherwise, neither end has restarted.
+- Unlike a `Headset`, a searching `CountingHeadset` isn't sure to meet its base on each of the band's channels. While all three rescue channels are jammed, it may never be heard, even though its count is right and some other channels are clear. REVIEWS.md has cases.
+- Gaps are exact for one base at a time. A restarted base reports what the old one got as a gap, and may deliver the last few samples again.
+- The laws about samples assume that a frame arrives whole or is refused. Damage to several bytes gets past a 32-bit checksum about once in four billion times, and a forger always can.
+- They say what happens when a frame gets through, and not that one ever will. A loss is only reported with the next reply.
+- The times to find the base assume that the base polls and sends its beacons in every slot, that a clear channel loses nothing, that there's no further slip, and that more than 500 slots are left before 2^56. They hold even if the base has restarted.
 - A poll carries neither its slot's number nor its link's id, so only its checksum shows that it fits the headset's count. A count in another block of 2^32, or another link's poll on another clock, gets past that about once in four billion times. A beacon carries both.
 - The hop sequence and the frames are proved against definitions in this package. Only the tests' known answers would notice a change to both the code and its definition.
 
@@ -204,6 +206,6 @@ Pushing more than 2^56 samples is tested to panic too.
 - That a tie between channels goes to the one in the map, and then to the lowest.
 - That a frame is refused if it's cut short, unless its last four bytes happen to be a good checksum. Also which refusal a frame gets.
 - That the hop sequence and the frames' bytes match answers that a separate program worked out.
-- That a restarted `CountingHeadset` finds the number in time, and that a `CountingHeadset`'s replies have the same bytes as a `Headset`'s.
+- That a restarted `CountingHeadset` finds the number in time. Also that a `CountingHeadset`'s replies have the same bytes as a `Headset`'s, and that it too drops a sample only when its queue is full.
 - That hops are spread evenly, the headsets' sizes, the examples above, and the simulated lab.
 - Whole runs, with generated settings, interference, and bars or slips, in which every sample has to arrive or be in a gap.
