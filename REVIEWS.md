@@ -30,3 +30,24 @@ All of it ran from a separate project that added the package.
 - 4010 random runs of 10,000 slots, with both kinds of headset, checked against known samples. They had bands of 1 to 64 channels, the smallest and largest minimums and ids, slots across 2^32 and up to 2^56, moving interference, skipped slots and slips. Every sample and gap was exact, no map was too small or chosen with a barred channel, and the longest wait to be heard was 188 slots in a clear band and 367 with one rescue channel.
 - About 200,000 sets to bar in those runs, with repeats and numbers far outside the band. Each got the right answer.
 - Two million odd frames at each kind of end, most with a good checksum, and one frame of 100 MB at a base. None panicked.
+
+## 2027-01-06, second review, at 2f3aaea
+No new bug was found. The code hasn't changed, so the bug above is still open. This review looked at timed interference, neighboring links, one-way losses, restarts, the lab and other targets. The defaults for a case are as above, and the headset is a `Headset` unless it says otherwise.
+
+### For the owner to decide
+Each was tried, and could hurt a user. They aren't counted as bugs, since they follow from the hop sequence and the frames, which NOTES.md's rule 1 fixes. But the first four go beyond what README.md and NOTES.md warn of.
+- **Interference that repeats in step with the slots can stop the link for good.** Only 30 to 37 are clear up to slot 4999, and from slot 5000 only the other 32 are. Throughout, a pulse also spoils every channel in slots 1, 9, 17 and so on, which are the rescue and probe slots. The base took no reply in slots 5000 to 999,999, though 32 channels were clear 7 slots in 8. With a pulse every 16 slots from slot 1, 39% of those polls were answered, and the last map had 8 channels, 5 of them jammed. With the pulses a slot earlier, 86% and 92% were answered.
+- **Choosing ids as README.md says doesn't keep two links apart if their bases start at different times.** Links 7 and 8 each count from 0, their slots' edges line up, and a slot is lost when both are on one channel. Channels 3 to 18 are jammed up to slot 2999. If link 8 starts a slot later, link 7's map has only 8 channels in slot 999,999, with none of 3 to 18. If it starts 0 or 2 slots later, it's the whole band. Of the delays from 0 to 1919, one in 48 left all three rescue channels retired in slot 29,999, and one in 640 left all of 3 to 18 retired.
+- **Nor does it always if they start together.** With 48 channels, the neighbor has id 15 and rescue channels `[5, 15, 25]`, and 3 to 30 are jammed up to slot 2999. Link 7 still had 5, 15 and 25 retired in slot 999,999. With id 16, they came back.
+- **A rare pair of links can't tell each other's frames apart at all.** A base with id 7 took 100,000 of 100,000 replies from a link with id 58157, rescue channels `[20, 2, 19]` and the same slot numbers. With id 58158 it took none. In another run, its own headset pushed in every second slot, and it heard the neighbor's reply only when they shared a channel. In slot 11 it gave a false gap of 5 and the neighbor's sample as its own, and its headset then refused it as `:restarted`. NOTES.md's rule 8 makes no exception for this. But the id was worked out from the checksum: it takes settings that differ too, and then one id in four billion does it.
+- **A radio that hands over each beacon just after the next `begin_slot` never connects.** README.md forbids that, but the beacon comes at the very end of its slot, and the headset looks well. In a clear band, a `CountingHeadset` said that it was joined in 97,673 of 100,000 slots, and answered no poll.
+
+### What else was tried, with nothing found
+- 4000 random runs of 40,000 slots from a separate project, with both kinds of headset and samples of 1 to 32 bytes. They had polls and replies jammed separately, bursts of up to 399 samples, changing bars, bases that poll only in the slots that they must, and base restarts, with new slot numbers for a `CountingHeadset`.
+  - At each review, the scores and maps matched a separate model of the documented rules, ties included. Every sample and gap was exact for the base of the time.
+  - A base never took its own poll, an old reply or the same reply twice.
+  - The band was then left alone, with a channel clear (a rescue channel, for a `CountingHeadset`). Every run settled on the clear, unbarred channels, with others only to make up the minimum, and missed no poll on a clear one.
+- The lab, with seven mixes of partial loss. A learning link never had fewer replies than one held to the whole band. The smallest and largest seeds gave the right rate of loss.
+- 1920 late starts and 1920 slips with just the rescue channels jammed, for which no time is promised. All were heard, within 2015 and 761 slots.
+- 160,200 good frames that were cut short, or padded with bytes of 0 or 255, at each kind of end. None was taken.
+- The project's tests, built as JavaScript and as Wasm. They passed, apart from five that Wasm doesn't run.
