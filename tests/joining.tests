@@ -270,6 +270,33 @@ test "an outage of any length is over within 100 slots, with the rescue channels
   }
 }
 
+test "a headset whose map is jammed is heard on three other channels, or on any one" {
+  var steady = Rig.new(usual)
+  steady.clear = 0xff << 30
+  steady.run_until(5000)
+  expect steady.base.map(5000).bits == steady.clear
+
+  for clear in [only(11) | only(12) | only(13)] + List.filled_by(40, only) {
+    var rig = copy steady
+    rig.clear = clear
+    slot = rig.reply_by(12_999)
+    expect rig.delivery == (5000, max(slot - 5127, 0))
+  }
+}
+
+test "a headset that missed a move to other channels is heard with the rescue channels jammed" {
+  settings = Settings { ..usual, channel_count: 12, min_map_size: 4, rescue_channels: [2, 6, 10] }
+  var rig = Rig.new(settings)
+  rig.base.bar([0, 1, 2, 3, 4, 5])
+  rig.run_until(5000)
+  rig.clear = 0
+  rig.run_until(5010)
+  rig.base.bar([6, 7, 8, 9, 10, 11])
+  rig.run_until(5200)
+  rig.clear = ~(only(2) | only(6) | only(10))
+  _ = rig.reply_by(7599)
+}
+
 type Step = run(u8) | jam(u64) | outage | miss(u8) | repeat(u8) | restart_base(u32)
 
 test "whatever happens, the headset is heard again in time, and no sample goes astray" (
