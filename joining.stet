@@ -70,6 +70,25 @@ pub fn a_right_count_is_enough(edit link: Link, start: Slot) {
   }
 }
 
+// A headset whose count is right is never stranded. Whatever the settings and the maps, any one
+// clear channel gives a reply within 200 slots for each channel of the band.
+pub fn any_channel_is_enough(edit link: Link, start: Slot, channel: Channel) {
+  spec settings = (old link).base.settings
+  spec limit = 200 * Int(settings.channel_count)
+
+  proved require link.is_ready_for(start) and start + limit < 1 << 56
+  proved require has_count(link.headset, start - 1)
+  proved require channel < settings.channel_count and link.clear.has(channel)
+
+  claim link.has_reply_in(start, start + limit)
+
+  for slot in start..start + 200 * Int(link.base.settings.channel_count) {
+    invariant has_count(link.headset, slot - 1)
+
+    if run_slot(edit link, slot) == :reply { return }
+  }
+}
+
 // After 127 slots with no reply, the base is down, and a headset that has heard nothing is
 // searching. So it hears a beacon by the time that its stay on a clear rescue channel has the
 // base's visit.
