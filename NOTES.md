@@ -13,8 +13,8 @@ None.
 7. A headset's link state, queue included, fits in 384 bytes, or 448 if it counts slots itself. Neither end uses the heap, and no frame can make one panic.
 8. A headset takes a slot number only from its own base, and that number is exactly the base's. Damaged frames and other links' frames change nothing.
 9. A headset transmits only in reply to a good poll. A base sends its one extra frame, the beacon, only while it's down, and that never changes a score.
-10. After a late start or a slip, a base that polls in every slot takes a reply within 250 slots if the band is clear, and within 500 if any one rescue channel is. That holds for all settings and maps.
-11. Searching doesn't strand a headset whose count was right. With default settings it's back within 100 slots of an outage's end, even if the rescue channels stay jammed.
+10. After a late start or a slip, a base that polls in every slot takes a reply within 250 slots if the band is clear, and within 500 if any one rescue channel is. For a count that's wrong by more than one slot, those are 320 and 600. That holds for all settings and maps.
+11. A headset that has joined, and whose count is still right, is never stranded while a channel stays clear. A base that polls in every slot hears it within 200 slots for each channel of the band, for all settings and maps. With default settings it's back within 100 slots of an outage's end, even if the rescue channels stay jammed.
 12. No map that the base chooses has a channel that's barred at the time, even to make up the minimum.
 13. Giving the base a set to bar changes no score, and no map that it has announced. A set that's refused changes nothing, and doesn't panic.
 14. A base on which nothing has ever been barred gives exactly the answers that it gave before there were bars.

@@ -94,9 +94,12 @@ If the base polls in every slot and sends its beacons, it takes a reply within t
 
 | What's clear | Slots | For |
 |-|-|-|
-| The whole band | 250 | Any settings, maps and count |
+| The whole band | 250 | Any settings and maps, after a late start or with a count that's wrong by one slot at most |
 | Any one rescue channel | 500 | The same |
-| All but the rescue channels | 100 | Default settings, and a count that's still right |
+| The whole band | 320 | Any settings, maps and count |
+| Any one rescue channel | 600 | The same |
+| All but the rescue channels | 100 | Default settings, and a headset that has joined and whose count is still right |
+| Any one channel | 200 × `channel_count`, or 8000 by default | Any settings and maps, and a headset that has joined and whose count is still right |
 
 ### Barring channels
 To keep the map off channels that other equipment uses, give them to the base, at any time. Nothing is set on the headset.
@@ -137,7 +140,7 @@ A visit is a poll and any reply, and a beacon too while the base is down. A sear
 - **Hops.** In 14 slots of every 16, a hash of the link's id and the slot picks a channel from the map. Of the other two, the rescue slot takes the rescue channels in turn, and the probe slot takes every channel in turn, retired or not.
 - **Scores.** A score is the failures in a channel's last 8 tries. At 5 it's retired, and at 2 it comes back. If that leaves too few, the best of the rest make up the minimum. Barred channels are left out of both choices.
 - **Changes.** Every 64 slots, the base chooses the map that will start 64 slots later. Each poll has both maps and the countdown.
-- **Searching.** A searching headset waits on one rescue channel for 48 slots, in which the base comes there once. Then it hops by its old count for 16, in case that's right, and moves on to the next rescue channel. A beacon gives it the number, and the next poll that it hears gives it the maps.
+- **Searching.** A searching headset waits on one rescue channel for 48 slots, in which the base comes there once. Then it hops by its old count for 16, in case that's right, and moves on to the next rescue channel. If it has ever joined, it also goes to every 7th probe slot by that count, or every 11th if `channel_count` is a multiple of 7, which takes it to each channel in turn. A beacon gives it the number, and the next poll that it hears gives it the maps.
 
 ## What's proved
 These hold for all settings. The rules on channels, maps and samples are about a `Headset`. For a `CountingHeadset`, see "Finding the base" and "Frames".
@@ -170,8 +173,8 @@ These hold for all settings. The rules on channels, maps and samples are about a
 **Finding the base**
 - A base is up, and a `CountingHeadset` is joined, just as described above. While joined, the headset is on the channel that a `Headset` with its maps would pick for its count, and each poll that it takes gives it the base's maps.
 - A base has a beacon just while it's down, and making one changes nothing. A `CountingHeadset` takes every good beacon of its link, and then has exactly that slot's number. Nothing else sets its count, which otherwise goes up by one as each slot begins, until it passes 2^56.
-- From any count and any two maps, the base takes a reply within 239 slots if the band is clear, and within 367 if any one rescue channel is.
-- If the headset has joined before and its count is still right, the base takes a reply within 64 slots, on a band of 40 channels with all clear but 0, 20 and 39.
+- From any count and any two maps, the base takes a reply within 239 slots if the band is clear, and within 367 if any one rescue channel is. If the count is wrong by 8, 24, 40 or any other odd multiple of 8, those are 303 and 559.
+- If the headset has joined before and its count is still right, the base takes a reply within 200 × `channel_count` slots if any one channel is clear, whatever the maps. It does within 64 slots on a band of 40 channels with all clear but 0, 20 and 39.
 - After any mix of pushes, late starts, slips, losses and restarts, each delivery starts at the first sample that this base hasn't delivered or put in a gap. Its gap is just the samples that the headset no longer has, and each sample has the bytes that were pushed under its number. A restarted headset never answers a base that has its earlier samples.
 
 **Frames**
@@ -186,11 +189,11 @@ The laws that span several calls are in proved.stet, session.stet, joining.stet,
 
 ### Where the proofs stop
 - The laws about both ends assume that they were made from the same settings, and that a `Headset` is given the same slot numbers as its base. Unless they say otherwise, neither end has restarted.
-- Unlike a `Headset`, a searching `CountingHeadset` isn't sure to meet its base on each of the band's channels. While all three rescue channels are jammed, it may never be heard, even though its count is right and some other channels are clear. REVIEWS.md has cases.
+- A `CountingHeadset` that has never joined, or whose count is wrong, may never be heard while all three rescue channels are jammed.
 - Gaps are exact for one base at a time. A restarted base reports what the old one got as a gap, and may deliver the last few samples again.
 - The laws about samples assume that a frame arrives whole or is refused. Damage to several bytes gets past a 32-bit checksum about once in four billion times, and a forger always can.
 - They say what happens when a frame gets through, and not that one ever will. A loss is only reported with the next reply.
-- The times to find the base assume that the base polls and sends its beacons in every slot, that a clear channel loses nothing, that there's no further slip, and that more than 500 slots are left before 2^56. They hold even if the base has restarted.
+- The times to find the base assume that the base polls and sends its beacons in every slot, that a clear channel loses nothing, that there's no further slip, and that more slots are left before 2^56 than both that time and 500. They hold even if the base has restarted.
 - A poll carries neither its slot's number nor its link's id, so only its checksum shows that it fits the headset's count. A count in another block of 2^32, or another link's poll on another clock, gets past that about once in four billion times. A beacon carries both.
 - The hop sequence and the frames are proved against definitions in this package. Only the tests' known answers would notice a change to both the code and its definition.
 

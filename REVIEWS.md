@@ -4,6 +4,8 @@
 One bug was found. Unless a case says otherwise, the link id is 7, samples have 2 bytes and the other settings are the defaults. The base polls in every slot from 0 and sends its beacons, and one sample is pushed before each poll.
 
 ### Bug: a `CountingHeadset` whose count is right can be stranded for good, with channels clear
+This has been fixed since the second review.
+
 **Input.** The headset is switched on in slot 0, and never slips. Only channels 30 to 37 are clear up to slot 4999, by which time they're the map and the base is up. From slot 5000, only 11, 12 and 13 are clear.
 
 **Right answer.** The link comes back on the clear channels. NOTES.md's rule 11 says "Searching doesn't strand a headset whose count was right", and SPEC.md has retired channels tested again. README.md at this commit calls it proved that both ends are on each channel once in 640 slots, whatever their maps. A `Headset` on the same input is heard in slot 5297, and 998,735 of its first million samples arrive. (Rule 11's limit of 100 slots doesn't cover this input. The fault is that it's never heard.)

@@ -24,29 +24,37 @@ spec fn Link.has_reply_in(self, first: Int, end: Int) -> Bool {
   @base.latest_reply is some(slot) and first <= slot < end
 }
 
-// Whatever the count and the maps, a clear band gives a reply within 239 slots.
+// Whatever the count and the maps, a clear band gives a reply within 239 slots, or 303 if the count
+// is out by half a round.
 pub fn a_clear_band_is_enough(edit link: Link, start: Slot) {
-  proved require link.is_ready_for(start) and start + 500 < 1 << 56
+  spec limit = if is_half_a_round_out((old link).headset, start - 1) { 303 } else { 239 }
+
+  proved require link.is_ready_for(start) and start + limit < 1 << 56
   proved require every channel in 0..link.base.settings.channel_count { link.clear.has(channel) }
 
-  claim link.has_reply_in(start, start + 239)
+  claim link.has_reply_in(start, start + limit)
 
   spec place = place_in_search(link.base.settings, link.headset.own_count() + 128)
-  spec wait =
+  spec first =
     ((place - start - 127 - link.base.settings.link_id).floor_mod(48) - place).floor_mod(64)
+  spec wait = if is_away(link.headset, 128 + first) { first + 64 } else { first }
   run_search(edit link, start, proof_only(127 + wait), proof_only((place + wait) % 192 / 64))
 }
 
-// Whatever the count and the maps, any one clear rescue channel gives a reply within 367 slots.
+// Whatever the count and the maps, any one clear rescue channel gives a reply within 367 slots, or
+// 559 if the count is out by half a round.
 pub fn one_rescue_channel_is_enough(edit link: Link, start: Slot, which: Int) {
-  proved require link.is_ready_for(start) and start + 500 < 1 << 56
+  spec limit = if is_half_a_round_out((old link).headset, start - 1) { 559 } else { 367 }
+
+  proved require link.is_ready_for(start) and start + limit < 1 << 56
   proved require 0 <= which < 3 and link.clear.has(link.base.settings.rescue_channels[which])
 
-  claim link.has_reply_in(start, start + 367)
+  claim link.has_reply_in(start, start + limit)
 
   spec place = place_in_search(link.base.settings, link.headset.own_count() + 128)
   spec into_stay = (place - start - 127 - link.base.settings.link_id).floor_mod(48)
-  spec wait = (64 * which + into_stay - place).floor_mod(192)
+  spec first = (64 * which + into_stay - place).floor_mod(192)
+  spec wait = if is_away(link.headset, 128 + first) { first + 192 } else { first }
   run_search(edit link, start, proof_only(127 + wait), proof_only(which))
 }
 
@@ -82,8 +90,10 @@ pub fn any_channel_is_enough(edit link: Link, start: Slot, channel: Channel) {
 
   claim link.has_reply_in(start, start + limit)
 
+  spec meeting = next_extra_probe(settings, start, channel)
+  prove is_kept_probe(settings, meeting, link.clear)
   for slot in start..start + 200 * Int(link.base.settings.channel_count) {
-    invariant has_count(link.headset, slot - 1)
+    invariant slot <= meeting and has_count(link.headset, slot - 1)
 
     if run_slot(edit link, slot) == :reply { return }
   }
@@ -91,22 +101,26 @@ pub fn any_channel_is_enough(edit link: Link, start: Slot, channel: Channel) {
 
 // After 127 slots with no reply, the base is down, and a headset that has heard nothing is
 // searching. So it hears a beacon by the time that its stay on a clear rescue channel has the
-// base's visit.
+// base's visit, unless it's away for a probe.
 fn run_search(edit link: Link, start: Slot, wait: ProofOnly<Int>, which: ProofOnly<Int>) {
   spec count = (old link).headset.own_count()
+  spec has_joined = (old link).headset.silence() is not none
 
-  proved require link.is_ready_for(start) and start + 500 < 1 << 56 and 127 <= wait < 319
+  proved require link.is_ready_for(start) and start + wait + 49 < 1 << 56 and 127 <= wait < 511
   proved require 0 <= which < 3 and link.clear.has(link.base.settings.rescue_channels[which])
   proved require is_visit(link.base.settings, start + wait, which)
   proved require is_stay(link.base.settings, link.headset.own_count() + 1 + wait, which)
+  proved require not is_away(link.headset, 1 + wait)
 
   claim link.has_reply_in(start, start + wait + 49)
 
-  for slot in start..start + 319 {
+  for slot in start..start + 511 {
     invariant slot <= start + wait
     invariant if link.base.latest_reply is some(latest) { latest < start }
     invariant link.headset.own_count() % 192 == (count + slot - start) % 192
-    invariant if link.headset.silence() is some(slots) { slots >= slot - start }
+    invariant if link.headset.silence() is some(slots) {
+      slots >= slot - start and has_joined and link.headset.own_count() == count + slot - start
+    }
 
     match run_slot(edit link, slot) {
       :reply => return
@@ -160,7 +174,7 @@ fn run_slot(edit link: Link, slot: Slot) -> Outcome {
     link.headset.own_count() % 192 == (count + 1) % 192
       and (if count < 1 << 56 { link.headset.own_count() == count + 1 })
       and match link.headset.silence() {
-        some(slots) => silence == slots - 1
+        some(slots) => silence == slots - 1 and count < 1 << 56
         none => silence is none or count == 1 << 56
       }
   }
@@ -175,7 +189,9 @@ fn run_slot(edit link: Link, slot: Slot) -> Outcome {
   claim every which in 0..3 {
     if is_visit(settings, slot, which) and link.clear.has(settings.rescue_channels[which]) {
       (if is_following { result == :reply })
-        and if is_lost and is_stay(settings, count + 1, which) { result != :nothing }
+        and if is_lost and is_stay(settings, count + 1, which) and not is_away(before.headset, 1) {
+          result != :nothing
+        }
     }
   }
 
@@ -220,6 +236,12 @@ spec fn has_count(headset: CountingHeadset, slot: Int) -> Bool {
   headset.silence() is not none and headset.own_count() == slot
 }
 
+// It has a count, which is 8, 24, 40 or so from this slot's number. So it takes the base's rescue
+// slots for probe slots.
+spec fn is_half_a_round_out(headset: CountingHeadset, slot: Int) -> Bool {
+  headset.silence() is not none and (headset.own_count() - slot).floor_mod(16) == 8
+}
+
 // The base is on this rescue channel in this slot.
 spec fn is_visit(settings: Settings, slot: Int, which: Int) -> Bool {
   (slot + settings.link_id) % 48 == 16 * which
@@ -234,8 +256,54 @@ spec fn is_stay(settings: Settings, count: Int, which: Int) -> Bool {
   64 * which <= place_in_search(settings, count) < 64 * which + 48
 }
 
-// This slot probes a clear channel, and a searching headset hops in it.
+// If it hears nothing, it may leave its stay for a probe this many slots from now.
+spec fn is_away(headset: CountingHeadset, slots: Int) -> Bool {
+  headset.silence() is not none
+    and is_extra_probe(headset.inner().settings, headset.own_count() + slots)
+}
+
+// This slot probes a clear channel, and a searching headset that has a count goes there.
 spec fn is_kept_probe(settings: Settings, slot: Int, clear: ChannelSet) -> Bool {
   turn = slot + settings.link_id
-  turn >= 0 and turn % 64 == 40 and clear.has(turn / 16 % settings.channel_count)
+  turn >= 0
+    and (turn % 64 == 40 or is_extra_probe(settings, slot))
+    and clear.has(turn / 16 % settings.channel_count)
+}
+
+spec fn is_extra_probe(settings: Settings, slot: Int) -> Bool {
+  turn = slot + settings.link_id
+  turn % 16 == 8 and is_extra_round(settings.channel_count, turn / 16)
+}
+
+spec fn is_extra_round(band_size: Int, round: Int) -> Bool {
+  if band_size % 7 == 0 { round % 11 == 0 } else { round % 7 == 0 }
+}
+
+// The first slot from this one on that's an extra probe of this channel.
+spec fn next_extra_probe(settings: Settings, start: Slot, channel: Channel) -> Int {
+  opaque
+
+  require channel < settings.channel_count
+
+  claim start <= result < start + 176 * Int(settings.channel_count)
+  claim is_extra_probe(settings, result)
+  claim (result + settings.link_id) / 16 % settings.channel_count == channel
+
+  size = Int(settings.channel_count)
+  next_round = (start + settings.link_id + 7) / 16
+  probed = next_round + (channel - next_round).floor_mod(size)
+  16 * (probed + size * probes_missed(size, probed)) + 8 - settings.link_id
+}
+
+// How many of a channel's probes, from the one in this round on, come before an extra one.
+spec fn probes_missed(band_size: Int, round: Int) -> Int {
+  opaque
+
+  require 1 <= band_size <= 64, round >= 0
+
+  claim 0 <= result < 11 and is_extra_round(band_size, round + band_size * result)
+
+  [0, 1, 2, 3, 4, 5, 6, 7, 8, 9].find_where(
+    missed => is_extra_round(band_size, round + band_size * missed)
+  ) else 10
 }

@@ -92,7 +92,7 @@ pub fn CountingHeadset.channel(self) -> Channel {
   claim never allocates
 
   if @is_joined() { return @headset.channel(@count) }
-  search_channel(@headset.settings, @headset.map(@count), @count)
+  search_channel(@headset.settings, @headset.map(@count), @count, @heard_at is not none)
 }
 
 // Takes a frame that was heard in this slot. Returns the reply to a poll, or none for a beacon. If

@@ -5,23 +5,35 @@ const ours = ChannelSet { bits: 0x1fe }
 const theirs = ChannelSet { bits: 0x1fe0_0000 }
 
 // Returns the most slots in a row that a search takes to meet the base on a clear channel.
-fn longest_wait(settings: Settings, count: Int, slot: Int, is_clear: fn(Channel) -> Bool) -> Int {
+fn longest_wait(
+  settings: Settings,
+  count: Int,
+  slot: Int,
+  has_joined: Bool,
+  is_clear: fn(Channel) -> Bool,
+) -> Int {
   var longest = 0, wait = 0
-  for passed in 0..1000 {
+  for passed in 0..3000 {
     wait += 1
     longest = max(longest, wait)
     channel = channel_for(settings, theirs, slot + passed)
-    if is_clear(channel) and search_channel(settings, ours, count + passed) == channel { wait = 0 }
+    if is_clear(channel) and search_channel(settings, ours, count + passed, has_joined) == channel {
+      wait = 0
+    }
   }
 
   longest
 }
 
-test "whatever its count, a search meets the base every 64 slots, and on each rescue channel in 192" {
+test "a search meets the base every 64 slots, and on each rescue channel in 192, or misses it once" {
+  settings = Settings { ..usual, channel_count: each(40, 42) }
+  has_joined = each(false, true)
   for count in 0..search_slots {
-    expect longest_wait(usual, count, 5000, _ => true) <= 64
+    tries = if has_joined and (5000 - count) % 16 == 8 { 2 } else { 1 }
+    expect longest_wait(settings, count, 5000, has_joined, _ => true) <= 64 * tries
     for rescue in [0, 20, 39] {
-      expect longest_wait(usual, count, 5000, channel => channel == rescue) <= 192
+      wait = longest_wait(settings, count, 5000, has_joined, channel => channel == rescue)
+      expect wait <= 192 * tries
     }
   }
 }
@@ -31,5 +43,16 @@ test "with the right count, a search meets the base off the rescue channels ever
   slot: u32,
 ) {
   settings = Settings { ..usual, link_id }
-  expect longest_wait(settings, slot, slot, channel => channel is not 0 | 20 | 39) <= 64
+  expect longest_wait(settings, slot, slot, true, channel => channel is not 0 | 20 | 39) <= 64
+}
+
+test "with the right count, a search is there for a probe of each channel of any band in time" {
+  size = each(1..65)
+  settings = Settings { ..usual, channel_count: u8(size), min_map_size: 1, rescue_channels: [0; 3] }
+  var met_at = List.filled(size, -1)
+  for slot in 0..500 * size {
+    :probe(channel) = slot_kind(settings, slot) else continue
+    expect slot - met_at[channel] <= 200 * size
+    if search_channel(settings, settings.band(), slot, true) == channel { met_at[channel] = slot }
+  }
 }

@@ -19,6 +19,9 @@ type Rig {
   beacons: Int = 0,
   transmissions: Int = 0,
 
+  // What the headset should take the latest slot's number to be, if it has ever heard a beacon.
+  count: Int? = none,
+
   // The latest delivery's first sample, and the length of the gap that starts there.
   delivery: (Int, Int) = (0, 0),
 }
@@ -45,6 +48,7 @@ fn Rig.run_slot(edit self, beginnings: Int = 1) -> Bool {
   slot = @slot
   @slot += 1
   for _ in 0..beginnings { @headset.begin_slot() }
+  @count = @count.map(count => count + beginnings)
   @headset.push(sample(@pushed, @base.settings.sample_size))
   @pushed += 1
 
@@ -62,6 +66,7 @@ fn Rig.run_slot(edit self, beginnings: Int = 1) -> Bool {
     expect not @base.is_up(slot) and beacon.bytes().size <= 77
     if is_heard {
       expect @headset.answer(beacon.bytes()) is none and @headset.slot() == slot
+      @count = slot
     }
   }
 
@@ -99,6 +104,13 @@ fn Rig.poll_until(edit self, slot: Int) {
 fn Rig.reply_by(edit self, last: Int) -> Int {
   while not @run_slot() { expect @slot <= last }
   @slot - 1
+}
+
+// Returns the slots within which a reply is due, if the whole band or a rescue channel is clear.
+fn Rig.limit(self) -> Int {
+  is_half_a_round_out = @count is some(count) and (count + 1 - @slot).floor_mod(16) == 8
+  (for_band, for_rescue) = if is_half_a_round_out { (320, 600) } else { (250, 500) }
+  if @clear == whole_band { for_band } else { for_rescue }
 }
 
 test "the second example in README.md" {
@@ -238,7 +250,7 @@ test "another link's frames, and damaged beacons, leave a headset searching" {
 }
 
 test "any slip, anywhere in the search's cycle, is mended in time" {
-  (clear, limit) = each((whole_band, 250), (only(0), 500), (only(20), 500), (only(39), 500))
+  clear = each(whole_band, only(0), only(20), only(39))
 
   // The map shrinks to channels 1 to 8, so that it has no rescue channel and few hops are lucky.
   var steady = Rig.new(usual)
@@ -252,7 +264,7 @@ test "any slip, anywhere in the search's cycle, is mended in time" {
       var rig = copy steady
       rig.clear = clear
       _ = rig.run_slot(beginnings)
-      _ = rig.reply_by(steady.slot + limit - 1)
+      _ = rig.reply_by(steady.slot + rig.limit() - 1)
     }
   }
 }
@@ -303,6 +315,7 @@ test "whatever happens, the headset is heard again in time, and no sample goes a
   link_id: u32,
   shape: [u8; 6],
   steps: List<Step>,
+  last_channel: u8,
 ) {
   count = shape[0] % 64 + 1
   settings = Settings {
@@ -328,11 +341,17 @@ test "whatever happens, the headset is heard again in time, and no sample goes a
   for rescue in settings.rescue_channels {
     var rig = copy history
     rig.clear = only(rescue)
-    _ = rig.reply_by(history.slot + 499)
+    _ = rig.reply_by(rig.slot + rig.limit() - 1)
   }
 
   history.clear = whole_band
-  _ = history.reply_by(history.slot + 249)
+  _ = history.reply_by(history.slot + history.limit() - 1)
   history.run_until(history.slot + 16)
   expect history.covered == history.pushed
+
+  // Its count is right by now, so after an outage any one channel will do.
+  history.clear = 0
+  history.run_until(history.slot + 128)
+  history.clear = only(last_channel % count)
+  _ = history.reply_by(history.slot + 200 * Int(count) - 1)
 }
