@@ -53,3 +53,33 @@ test "a base that has restarted keeps the samples' numbers, and reports the earl
   headset.push("a3")
   expect exchange(3, edit base, edit headset) == ["2 lost from 0", "2 is a2", "3 is a3"]
 }
+
+// Returns a base for a caller who already has the samples before this one.
+fn resumed(_wanted: Int) -> Base { Base.new(usual) }
+
+// A sample's bytes are the last two digits of its number.
+fn digits(number: Int) -> Text { (number % 100).zero_pad(2) }
+
+// Returns a headset whose samples 0 to 999 have arrived, one in each slot.
+fn after_a_thousand() -> Headset {
+  var base = Base.new(usual), headset = Headset.new(usual)
+  for slot in 0..1000 {
+    headset.push(digits(slot))
+    expect exchange(slot, edit base, edit headset) == ["{slot} is {digits(slot)}"]
+  }
+
+  headset
+}
+
+test "a base that resumes where the last one stopped has no gap, and repeats nothing" {
+  var headset = after_a_thousand(), base = resumed(1000)
+  headset.push(digits(1000))
+  expect exchange(1000, edit base, edit headset) == ["1000 is 00"]
+}
+
+test "a base that resumes late reports just the samples that were dropped meanwhile" {
+  var headset = after_a_thousand(), base = resumed(1000)
+  for slot in 1000..=1300 { headset.push(digits(slot)) }
+  samples = List.filled_by(32, at => "{1173 + at} is {digits(1173 + at)}")
+  expect exchange(1300, edit base, edit headset) == ["173 lost from 1000"] + samples
+}
