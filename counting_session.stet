@@ -46,6 +46,8 @@ pub fn CountingSession.restart_base(edit self) {
   @is_stale = proof_only(false)
 }
 
+pub fn CountingSession.resume_base(edit self) { @base = Base.new(@base.settings) }
+
 pub fn CountingSession.begin_slot(edit self) { @headset.begin_slot() }
 
 pub fn CountingSession.push(edit self, sample: [u8]) {

@@ -14,7 +14,8 @@ pub type Session {
   // The bytes of every sample that this headset has taken.
   pushed: ProofOnly<List<u8>>,
 
-  // How many of those samples this base has delivered or reported in a gap.
+  // How many of those samples have been delivered or reported in a gap, by this base and the ones
+  // that it resumed from.
   covered: ProofOnly<Size>,
 
   // Whether the base has samples from before the headset restarted.
@@ -58,6 +59,9 @@ pub fn Session.restart_base(edit self) {
   @is_stale = proof_only(false)
 }
 
+// A base that resumes where the last one stopped carries on its stream, so `covered` stays.
+pub fn Session.resume_base(edit self) { @base = Base.new(@base.settings) }
+
 pub fn Session.push(edit self, sample: [u8]) {
   require sample.size == @headset.settings.sample_size
 
@@ -81,8 +85,8 @@ pub fn Session.lose_reply(edit self, slot: Slot) {
 }
 
 // Whatever came before, a delivery starts at the first sample that hasn't been delivered or put in
-// a gap, and each sample has the bytes that were pushed under its number. A stale base gets
-// nothing.
+// a gap. Its gap is just the samples that the headset no longer has, and each sample has the bytes
+// that were pushed under its number. A stale base gets nothing.
 pub fn Session.deliver(edit self, slot: Slot) -> ProofOnly<Bool> {
   require slot >= @base.free_slot
 
@@ -106,6 +110,7 @@ pub fn Session.deliver(edit self, slot: Slot) -> ProofOnly<Bool> {
   @covered = proof_only(delivery.position + delivery.lost + count)
   proof_only(
     delivery.position == covered
+      and delivery.lost == first - covered
       and every at, byte in delivery.samples { byte == @pushed[start + at] },
   )
 }
