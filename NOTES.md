@@ -9,7 +9,7 @@ None.
 3. Of the channels that aren't barred, the worst-scoring are retired first. Every retired or barred channel gets tested again.
 4. A map change is announced ahead of time, and ends that heard of it switch in the same slot.
 5. A headset that missed a change finds its base on the rescue channels.
-6. Every sample either arrives once, in order and unchanged, or is counted in a gap of exact length. That holds across late starts, slips and searches.
+6. Every sample either arrives once, in order and unchanged, or is counted in a gap of exact length. That holds with either kind of headset, across late starts, slips and searches, and across new bases if each resumes where the last one stopped.
 7. A headset's link state, queue included, fits in 384 bytes, or 448 if it counts slots itself. Neither end uses the heap, and no frame can make one panic.
 8. A headset takes a slot number only from its own base, and that number is exactly the base's. Damaged frames and other links' frames change nothing.
 9. A headset transmits only in reply to a good poll. A base sends its one extra frame, the beacon, only while it's down, and that never changes a score.
@@ -27,7 +27,8 @@ None.
 - The base switches maps at the announced slot even if the headset never answered.
 - A gap is reported with the next reply that gets through, so none is reported if the headset never comes back.
 - A headset refuses a poll, as `:restarted`, if the base has samples that it never sent. If it restarts before the base has any, the stream begins with its first sample after the restart.
-- A base that restarts under its old `link_id` is answered, and the samples keep their numbers. It reports what the old one got as a gap from 0, and may deliver the last few again.
+- A base that restarts under its old `link_id` is answered, and the samples keep their numbers. Unless it's told where to resume, it reports what the old one got as a gap from 0, and may deliver the last few again.
+- A sample counts as sent once it has been in a reply, heard or not. So a headset refuses a base that resumes past that for good, even once it has pushed that many.
 - Forgers aren't resisted. One forged reply can make the base report a gap of any length, after which its real headset refuses it. A forged or replayed beacon gives a headset a wrong number, like a slip.
 - Polling in the rescue and probe slots is up to the caller, and nothing checks it, though rules 3 and 5 depend on it.
 - Choosing ids is up to the caller too. Links that share a clock collide in every rescue slot if their ids differ by a multiple of 48. At a multiple of 16 × `channel_count` they collide in every probe slot, and their retired channels stay out.

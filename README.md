@@ -44,7 +44,7 @@ The base may skip slots, or pause. But while it's streaming, **poll in every slo
 | `min_map_size` | 8 | 1 to `channel_count` |
 | `rescue_channels` | `[0, 20, 39]` | Any three below `channel_count`, so set these for a smaller band |
 
-A setting that's out of range, a sample of the wrong size or a poll that doesn't move on to a later slot is the caller's mistake, and panics.
+A setting or a number to resume from that's out of range, a sample of the wrong size or a poll that doesn't move on to a later slot is the caller's mistake, and panics.
 
 ### Without a shared slot number
 A `CountingHeadset` is only told that a slot has begun. Lining up the slots' edges is the radio's job.
@@ -132,6 +132,14 @@ It prints `refused: channel 40 is outside the band` and `5 barred, and 35 in the
 
 A visit is a poll and any reply, and a beacon too while the base is down. A searching headset still listens on a barred rescue channel, but transmits only to answer a poll. If you can, choose rescue channels that you won't need to bar.
 
+### Replacing a base
+To carry on a stream with a new base, keep the settings and give it the number of the first sample that's still wanted, from 0 to 2^56. After samples 0 to 999, that's `Base.new(settings, wanted: 1000)`.
+
+- The base neither delivers an earlier sample nor counts one in a gap. In all else it's a new base, with no scores or bars, and the whole band as its map.
+- Give the number just after the last sample or gap that you recorded. If you've recorded every delivery, that's the old base's `wanted`.
+- With a lower number, samples that had already arrived are reported as a gap or delivered again. With no number, it starts from 0.
+- A headset that never sent that many samples refuses each poll as `:restarted`.
+
 ### Trying it
 `radio/hoplink/lab` has simulated channels, each with a chance of loss that you set. demo/main.stet uses them to show the map as Wi-Fi comes and goes, and then a late start and a slip. Build it with `stet build demo/main.stet -o tmp/demo`, and run `tmp/demo`. bench/main.stet streams for a day of 1 ms slots, which took about 100 ns a slot for both ends together.
 
@@ -166,8 +174,9 @@ These hold for all settings. The rules on channels, maps and samples are about a
 
 **Samples**
 - When a poll and its reply get through undamaged, both are taken. The gap is exactly the samples that the base never got and the headset no longer has. Deliveries never overlap or leave a hole.
-- After any mix of pushes, lost polls, lost replies and restarts, each sample that's delivered has the bytes that were pushed under its number. Each delivery starts at the first of the headset's samples that this base hasn't delivered or put in a gap.
+- After any mix of pushes, lost polls, lost replies and restarts, each sample that's delivered has the bytes that were pushed under its number. Each delivery starts at the first of the headset's samples that this base wants and hasn't delivered or put in a gap.
 - A headset that restarts under its old `link_id` never answers a base that has its earlier samples, so two recordings are never spliced.
+- A base that resumes begins its first delivery at the number that it was given, and a headset that never sent that many never answers it. If each new base resumes where the last one stopped, their deliveries make one stream, with no overlap, no hole and exact gaps. Both hold for a `CountingHeadset` too.
 - An unacknowledged sample is dropped only when the queue is full.
 
 **Finding the base**
@@ -175,7 +184,7 @@ These hold for all settings. The rules on channels, maps and samples are about a
 - A base has a beacon just while it's down, and making one changes nothing. A `CountingHeadset` takes every good beacon of its link, and then has exactly that slot's number. Nothing else sets its count, which otherwise goes up by one as each slot begins, until it passes 2^56.
 - From any count and any two maps, the base takes a reply within 239 slots if the band is clear, and within 367 if any one rescue channel is. If the count is wrong by 8, 24, 40 or any other odd multiple of 8, those are 303 and 559.
 - If the headset has joined before and its count is still right, the base takes a reply within 200 × `channel_count` slots if any one channel is clear, whatever the maps. It does within 64 slots on a band of 40 channels with all clear but 0, 20 and 39.
-- After any mix of pushes, late starts, slips, losses and restarts, each delivery starts at the first sample that this base hasn't delivered or put in a gap. Its gap is just the samples that the headset no longer has, and each sample has the bytes that were pushed under its number. A restarted headset never answers a base that has its earlier samples.
+- After any mix of pushes, late starts, slips, losses and restarts, each delivery starts at the first sample that this base wants and hasn't delivered or put in a gap. Its gap is just the samples that the headset no longer has, and each sample has the bytes that were pushed under its number. A restarted headset never answers a base that has its earlier samples.
 
 **Frames**
 - Frames have the layout in link/wire.stet. Their checksum covers the settings, the slot's whole number and every other byte, and neither end takes a frame whose checksum is wrong.
@@ -190,15 +199,15 @@ The laws that span several calls are in proved.stet, session.stet, joining.stet,
 ### Where the proofs stop
 - The laws about both ends assume that they were made from the same settings, and that a `Headset` is given the same slot numbers as its base. Unless they say otherwise, neither end has restarted.
 - A `CountingHeadset` that has never joined, or whose count is wrong, may never be heard while all three rescue channels are jammed.
-- Gaps are exact for one base at a time. A restarted base reports what the old one got as a gap, and may deliver the last few samples again.
+- Gaps are only exact across bases if each is given the number at which the last one stopped. A base can't tell that its number is too low.
 - The laws about samples assume that a frame arrives whole or is refused. Damage to several bytes gets past a 32-bit checksum about once in four billion times, and a forger always can.
 - They say what happens when a frame gets through, and not that one ever will. A loss is only reported with the next reply.
-- The times to find the base assume that the base polls and sends its beacons in every slot, that a clear channel loses nothing, that there's no further slip, and that more slots are left before 2^56 than both that time and 500. They hold even if the base has restarted.
+- The times to find the base assume that the base polls and sends its beacons in every slot, that a clear channel loses nothing, that there's no further slip, and that more slots are left before 2^56 than both that time and 500. They hold even if the base has restarted, unless it resumed past what the headset has sent.
 - A poll carries neither its slot's number nor its link's id, so only its checksum shows that it fits the headset's count. A count in another block of 2^32, or another link's poll on another clock, gets past that about once in four billion times. A beacon carries both.
 - The hop sequence and the frames are proved against definitions in this package. Only the tests' known answers would notice a change to both the code and its definition.
 
 ## What's checked at run time
-Each of these mistakes panics, and is tested to: a setting that's out of range, a sample of the wrong size, a slot's number outside 0 to 2^56, and a poll for a slot that has been used or passed. It's proved that such a poll never returns.
+Each of these mistakes panics, and is tested to: a setting that's out of range, a sample of the wrong size, a slot's number or a number to resume from that's outside 0 to 2^56, and a poll for a slot that has been used or passed. It's proved that such a poll never returns.
 
 Pushing more than 2^56 samples is tested to panic too.
 
@@ -211,4 +220,4 @@ Pushing more than 2^56 samples is tested to panic too.
 - That the hop sequence and the frames' bytes match answers that a separate program worked out.
 - That a restarted `CountingHeadset` finds the number in time. Also that a `CountingHeadset`'s replies have the same bytes as a `Headset`'s, and that it too drops a sample only when its queue is full.
 - That hops are spread evenly, the headsets' sizes, the examples above, and the simulated lab.
-- Whole runs, with generated settings, interference, and bars or slips, in which every sample has to arrive or be in a gap.
+- Whole runs, with generated settings, interference, bases that resume, and bars or slips, in which every sample has to arrive or be in a gap.

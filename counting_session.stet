@@ -5,6 +5,7 @@
 import ./link/base { Base }
 import ./link/counting_headset { CountingHeadset }
 import ./link/hop { Slot }
+import ./link/queue { SampleNumber }
 import ./link/settings { Settings }
 import ./link/wire { Refusal }
 import ./session { holds_end_of }
@@ -18,7 +19,7 @@ pub type CountingSession {
   is_stale: ProofOnly<Bool>,
 }
   claim @base.settings == @headset.inner().settings and holds_end_of(@headset.inner(), @pushed)
-  claim if @is_stale { @base.wanted > 0 and @headset.inner().first_unsent == 0 }
+  claim if @is_stale { @base.wanted > @headset.inner().first_unsent }
 
   // This is what the laws in joining.stet require.
   claim @is_stale or @base.wanted == @covered and @base.wanted <= @headset.inner().first_unsent
@@ -40,13 +41,13 @@ pub fn CountingSession.restart_headset(edit self) {
   @is_stale = proof_only(@base.wanted > 0)
 }
 
-pub fn CountingSession.restart_base(edit self) {
-  @base = Base.new(@base.settings)
-  @covered = proof_only(0)
-  @is_stale = proof_only(false)
+pub fn CountingSession.restart_base(edit self, wanted: SampleNumber) {
+  @base = Base.new(@base.settings, wanted)
+  @covered = proof_only(wanted)
+  @is_stale = proof_only(wanted > @headset.inner().first_unsent)
 }
 
-pub fn CountingSession.resume_base(edit self) { @base = Base.new(@base.settings) }
+pub fn CountingSession.resume_base(edit self) { @base = Base.new(@base.settings, @base.wanted) }
 
 pub fn CountingSession.begin_slot(edit self) { @headset.begin_slot() }
 

@@ -8,6 +8,9 @@
 // base send its `beacon` too, whenever it has one.
 //
 // To keep the map off channels that other equipment uses, give them to the base's `bar`.
+//
+// To replace a base in the middle of a stream, give `Base.new` the first sample that's still
+// wanted.
 
 pub module
 

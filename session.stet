@@ -5,6 +5,7 @@
 import ./link/base { Base }
 import ./link/headset { Headset }
 import ./link/hop { Slot }
+import ./link/queue { SampleNumber }
 import ./link/settings { Settings }
 
 pub type Session {
@@ -18,11 +19,11 @@ pub type Session {
   // that it resumed from.
   covered: ProofOnly<Size>,
 
-  // Whether the base has samples from before the headset restarted.
+  // Whether the base has samples from before the headset restarted, or resumed past what it sent.
   is_stale: ProofOnly<Bool>,
 }
   claim @base.settings == @headset.settings and holds_end_of(@headset, @pushed)
-  claim if @is_stale { @base.wanted > 0 and @headset.first_unsent == 0 }
+  claim if @is_stale { @base.wanted > @headset.first_unsent }
 
   // This is what the laws in proved.stet require.
   claim @is_stale or @base.wanted == @covered and @base.wanted <= @headset.first_unsent
@@ -52,15 +53,15 @@ pub fn Session.restart_headset(edit self) {
   @is_stale = proof_only(@base.wanted > 0)
 }
 
-// The new base has been told of no samples, so its first gap includes those that the old one got.
-pub fn Session.restart_base(edit self) {
-  @base = Base.new(@base.settings)
-  @covered = proof_only(0)
-  @is_stale = proof_only(false)
+// The new base's stream begins at any sample that its caller names, whatever the old one got.
+pub fn Session.restart_base(edit self, wanted: SampleNumber) {
+  @base = Base.new(@base.settings, wanted)
+  @covered = proof_only(wanted)
+  @is_stale = proof_only(wanted > @headset.first_unsent)
 }
 
 // A base that resumes where the last one stopped carries on its stream, so `covered` stays.
-pub fn Session.resume_base(edit self) { @base = Base.new(@base.settings) }
+pub fn Session.resume_base(edit self) { @base = Base.new(@base.settings, @base.wanted) }
 
 pub fn Session.push(edit self, sample: [u8]) {
   require sample.size == @headset.settings.sample_size

@@ -17,7 +17,7 @@ pub type Base {
   // The channels to leave out of each map that's chosen.
   pub readonly barred: ChannelSet = ChannelSet {},
 
-  // Every earlier sample has been delivered, or reported in a gap.
+  // Every earlier sample has been delivered or reported in a gap, or came before this base resumed.
   pub readonly wanted: SampleNumber = 0,
 
   // The slot after the latest poll's.
@@ -46,14 +46,16 @@ BarRefusal is Shown {
   }
 }
 
-pub fn Base.new(settings: Settings) -> Base {
-  claim result.settings == settings and result.wanted == 0 and result.free_slot == 0
+// To resume an earlier base's stream, give the number of the first sample that's still wanted. No
+// sample before it is delivered, or counted in a gap.
+pub fn Base.new(settings: Settings, wanted: SampleNumber = 0) -> Base {
+  claim result.settings == settings and result.wanted == wanted and result.free_slot == 0
   claim result.scores.is_blank() and result.unanswered == none and result.latest_reply == none
   claim every slot: Slot { result.map(slot) == settings.band() }
   claim result.barred.size() == 0
   claim never allocates
 
-  Base { settings, plan: Plan.first(settings), scores: Scores.new() }
+  Base { settings, plan: Plan.first(settings), scores: Scores.new(), wanted }
 }
 
 // Returns the map for a slot, from the latest poll's on, as far as it has been decided.

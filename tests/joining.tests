@@ -309,7 +309,14 @@ test "a headset that missed a move to other channels is heard with the rescue ch
   _ = rig.reply_by(7599)
 }
 
-type Step = run(u8) | jam(u64) | outage | miss(u8) | repeat(u8) | restart_base(u32)
+type Step =
+  | run(u8)
+  | jam(u64)
+  | outage
+  | miss(u8)
+  | repeat(u8)
+  | restart_base(u32)
+  | resume_base(u32)
 
 test "whatever happens, the headset is heard again in time, and no sample goes astray" (
   link_id: u32,
@@ -335,6 +342,9 @@ test "whatever happens, the headset is heard again in time, and no sample goes a
       :miss(slots) => for _ in 0..=Int(slots) { _ = history.run_slot(beginnings: 0) }
       :repeat(times) => _ = history.run_slot(beginnings: 2 + Int(times))
       :restart_base(slot) => history = Rig { ..history, base: Base.new(settings), slot, covered: 0 }
+      :resume_base(slot) => {
+        history = Rig { ..history, base: Base.new(settings, wanted: history.covered), slot }
+      }
     }
   }
 

@@ -281,7 +281,13 @@ test "a base that skips all the slots it may still leaves a jammed map" {
   expect rig.headset.map(rig.slot) == rig.base.map(rig.slot)
 }
 
-type Step = run(u8) | push(u8) | sleep(u16) | interfere(Channel, Channel, u8) | bar(List<u8>)
+type Step =
+  | run(u8)
+  | push(u8)
+  | sleep(u16)
+  | interfere(Channel, Channel, u8)
+  | bar(List<u8>)
+  | resume_base
 
 test "whatever happens, every sample arrives or is in a gap" (
   link_id: u32,
@@ -304,6 +310,10 @@ test "whatever happens, every sample arrives or is in a gap" (
       :sleep(slots) => rig.slot += slots
       :interfere(a, b, level) => rig.lab.set_loss(min(a, b), max(a, b), F64(level % 4 + 1) / 4.0)
       :bar(numbers) => rig.bar(numbers.map(number => Int(number % (count + 1))))
+      :resume_base => {
+        rig.base = Base.new(rig.base.settings, wanted: rig.received + rig.lost)
+        rig.barred = []
+      }
     }
   }
 

@@ -38,6 +38,12 @@ test "a slot's number has to be from 0 to 2^56" {
   }
 }
 
+test "the sample that a base resumes from has to be from 0 to 2^56" {
+  for wanted in [Int.min_value(), -1, 0, 1 << 56, (1 << 56) + 1, Int.max_value()] {
+    expect panics(() => { _ = Base.new(usual, wanted) }) == (wanted < 0 or wanted > 1 << 56)
+  }
+}
+
 test "a sample has to be of the agreed size" {
   for size in [0, 1, 2, 3, 4, 33] {
     expect panics(() => {

@@ -54,9 +54,6 @@ test "a base that has restarted keeps the samples' numbers, and reports the earl
   expect exchange(3, edit base, edit headset) == ["2 lost from 0", "2 is a2", "3 is a3"]
 }
 
-// Returns a base for a caller who already has the samples before this one.
-fn resumed(_wanted: Int) -> Base { Base.new(usual) }
-
 // A sample's bytes are the last two digits of its number.
 fn digits(number: Int) -> Text { (number % 100).zero_pad(2) }
 
@@ -72,14 +69,32 @@ fn after_a_thousand() -> Headset {
 }
 
 test "a base that resumes where the last one stopped has no gap, and repeats nothing" {
-  var headset = after_a_thousand(), base = resumed(1000)
+  var headset = after_a_thousand(), base = Base.new(usual, wanted: 1000)
   headset.push(digits(1000))
   expect exchange(1000, edit base, edit headset) == ["1000 is 00"]
 }
 
 test "a base that resumes late reports just the samples that were dropped meanwhile" {
-  var headset = after_a_thousand(), base = resumed(1000)
+  var headset = after_a_thousand(), base = Base.new(usual, wanted: 1000)
   for slot in 1000..=1300 { headset.push(digits(slot)) }
   samples = List.filled_by(32, at => "{1173 + at} is {digits(1173 + at)}")
   expect exchange(1300, edit base, edit headset) == ["173 lost from 1000"] + samples
+}
+
+test "a base that resumes from too early has a gap from there, and one with no number from 0" {
+  (made, gap) =
+    each((Base.new(usual, wanted: 990), "9 lost from 990"), (Base.new(usual), "999 lost from 0"))
+  var headset = after_a_thousand(), base = copy made
+  headset.push(digits(1000))
+  expect exchange(1000, edit base, edit headset) == [gap, "999 is 99", "1000 is 00"]
+}
+
+test "a headset goes on refusing a base that resumes past what it has sent" {
+  var headset = after_a_thousand(), base = Base.new(usual, wanted: each(1001, 1 << 56))
+  for slot in 1000..1300 {
+    headset.push(digits(slot))
+    expect exchange(slot, edit base, edit headset) fails :restarted
+  }
+
+  expect base.latest_reply is none
 }
