@@ -1,0 +1,45 @@
+// A link among other links and equipment, through the package's public names only.
+import hoplink { Base, Channel, Headset, Settings }
+
+const usual = Settings { link_id: 7, sample_size: 2 }
+
+// A link that counts its slots from 0.
+type Link { base: Base, headset: Headset, slot: Int = 0 }
+
+fn Link.new(settings: Settings) -> Link {
+  Link { base: Base.new(settings), headset: Headset.new(settings) }
+}
+
+// Returns the base's channel in the slot that's about to run.
+fn Link.channel(self) -> Channel { @base.channel(@slot) }
+
+fn Link.run_slot(edit self, is_clear: Bool) {
+  @headset.push(u16.wrap(@slot).le_bytes())
+  poll = @base.poll(@slot)
+  if is_clear and @headset.channel(@slot) == @channel() {
+    _ = @base.receive(@headset.answer(@slot, poll.bytes()).bytes())
+  }
+
+  @slot += 1
+}
+
+// Returns link 7's channels that are retired in its slot 14,999, beside a link that starts this
+// many slots later. Channels 3 to 18 clear in slot 3000.
+fn retired_beside(link_id: u32, delay: Int) -> List<Int> {
+  var ours = Link.new(usual), theirs = Link.new(Settings { ..usual, link_id })
+  for slot in 0..15_000 {
+    is_clash = slot >= delay and ours.channel() == theirs.channel()
+    ours.run_slot(not is_clash and (slot >= 3000 or ours.channel() is not 3..=18))
+    if slot < delay { continue }
+    theirs.run_slot(not is_clash and (slot >= 3000 or theirs.channel() is not 3..=18))
+  }
+
+  List.filled_by(40, channel => channel).filter(channel => not ours.base.map(14_999).has(channel))
+}
+
+test "a neighbor that follows README.md doesn't keep channels from coming back" {
+  link_id = each<u32>(8, 9, 15)
+  delay = each(0..3)
+  follows_readme = (Int(link_id) - 7) % 16 != 0
+  if follows_readme { expect retired_beside(link_id, delay) == [] }
+}
