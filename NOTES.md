@@ -18,6 +18,7 @@ None.
 12. No map that the base chooses has a channel that's barred at the time, even to make up the minimum.
 13. Giving the base a set to bar changes no score, and no map that it has announced. A set that's refused changes nothing, and doesn't panic.
 14. A base on which nothing has ever been barred gives exactly the answers that it gave before there were bars.
+15. Two links whose slots' edges line up never have their rescue or probe slots at the same time, if their callers give them different phases as README.md says.
 
 ## Other rules
 - An unbroken run of unanswered polls counts at most once against each channel, so one outage adds at most 1 to a score. Many outages with few replies between them can shrink the map to its minimum, even in a clear band.
@@ -31,7 +32,6 @@ None.
 - A sample counts as sent once it has been in a reply, heard or not. So a headset refuses a base that resumes past that for good, even once it has pushed that many.
 - Forgers aren't resisted. One forged reply can make the base report a gap of any length, after which its real headset refuses it. A forged or replayed beacon gives a headset a wrong number, like a slip.
 - Polling in the rescue and probe slots is up to the caller, and nothing checks it, though rules 3 and 5 depend on it.
-- Choosing ids is up to the caller too. Links that share a clock collide in every rescue slot if their ids differ by a multiple of 48. At a multiple of 16 × `channel_count` they collide in every probe slot, and their retired channels stay out.
 - A headset that counts slots takes a beacon's number whether it's joined or searching. A refused poll doesn't keep it joined.
 - While it searches, it still answers a poll that fits its old count. Until its first beacon it has no such count, and refuses every poll as `:damaged`.
 - No slot follows 2^56, so a headset whose count passes that forgets it, and is searching at once.

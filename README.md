@@ -38,7 +38,7 @@ The base may skip slots, or pause. But while it's streaming, **poll in every slo
 
 | Setting | Default | Range |
 |-|-|-|
-| `link_id` | | Any u32. Use a different one for each link and each session. Links that share a clock shouldn't have ids that differ by a multiple of 16, or all their rescue or probe slots may collide |
+| `link_id` | | Any u32. Use a different one for each link and each session. See "Sharing a lab" for how to choose them |
 | `sample_size` | | 1 to 32 bytes. The queue holds 256 bytes of samples, and a reply holds 64 |
 | `channel_count` | 40 | 1 to 64 |
 | `min_map_size` | 8 | 1 to `channel_count` |
@@ -140,6 +140,16 @@ To carry on a stream with a new base, keep the settings and give it the number o
 - With a lower number, samples that had already arrived are reported as a gap or delivered again. With no number, it starts from 0.
 - A headset that never sent that many samples refuses each poll as `:restarted`.
 
+### Sharing a lab
+**Give each link a different phase.** A link's phase is `link_id + first_slot - start`, modulo 8, from 0 to 7. Here `first_slot` is the number that its base gives its first slot, and `start` is when that slot begins, counted in slots on one clock for the whole lab.
+
+If their slots' edges line up, links with different phases never have their rescue or probe slots at the same time, whatever their other settings. That allows **8 links**. Links with the same phase have all of those slots at the same time, which can keep clear channels retired for good. Following the rule is up to you, and nothing checks it.
+
+- The simplest way is to have every base number its slots by the lab's clock, however late it starts. Then the ids just need different remainders modulo 8.
+- If each base counts from 0, its start matters. Link 7 that starts at 0 has phase 7. So has link 8 that starts a slot later, but link 9 would then have phase 0.
+- A base keeps its phase as long as its numbers keep up with the clock, through any pause. Work it out again for a base that restarts.
+- Hops can still land on a neighbor's channel by chance, in any slot.
+
 ### Trying it
 `radio/hoplink/lab` has simulated channels, each with a chance of loss that you set. demo/main.stet uses them to show the map as Wi-Fi comes and goes, and then a late start and a slip. Build it with `stet build demo/main.stet -o tmp/demo`, and run `tmp/demo`. bench/main.stet streams for a day of 1 ms slots, which took about 100 ns a slot for both ends together.
 
@@ -157,6 +167,7 @@ These hold for all settings. The rules on channels, maps and samples are about a
 - Two ends with the same settings, map and slot pick the same channel. Outside rescue and probe slots, it's in the map.
 - That channel is the one that the definition in link/hop.stet gives, so any two versions that keep to the definition agree.
 - Whatever their maps, the ends meet on each rescue channel at least once in any 48 slots, and on each of the band's channels at least once in any 16 × `channel_count`. In those slots, `slot + link_id` is a multiple of 8. Polling in them is up to the caller.
+- Two links whose slots' edges line up never have rescue or probe slots at the same time if their phases differ, and always do if they're equal.
 
 **Scores and maps**
 - `score` is the number of failures in the channel's last 8 tries. A reply that's taken is a success for its poll's channel, with or without a gap. A poll that got none is a failure when the next is sent, unless its channel has already failed since the last success on any channel. Nothing else changes a score.
@@ -194,7 +205,7 @@ These hold for all settings. The rules on channels, maps and samples are about a
 - No frame can make an end panic, either then or when it next begins a slot, gives a channel, polls or steps through the delivery. A refused frame changes nothing.
 - Making an end, beginning a slot, asking for its channel or status, pushing, polling, making a beacon, answering, receiving and stepping through a delivery never allocate.
 
-The laws that span several calls are in proved.stet, session.stet, joining.stet, counting_session.stet and link/refusals.stet.
+The laws that span several calls are in proved.stet, session.stet, joining.stet, counting_session.stet, neighbors.stet and link/refusals.stet.
 
 ### Where the proofs stop
 - The laws about both ends assume that they were made from the same settings, and that a `Headset` is given the same slot numbers as its base. Unless they say otherwise, neither end has restarted.
@@ -212,7 +223,7 @@ Each of these mistakes panics, and is tested to: a setting that's out of range, 
 Pushing more than 2^56 samples is tested to panic too.
 
 ## What's only tested
-- That the link learns: jammed channels are retired, cleared ones come back, and one outage leaves a clear band's map alone.
+- That the link learns: jammed channels are retired, cleared ones come back, even beside a link with another phase, and one outage leaves a clear band's map alone.
 - That a base on which nothing is barred gives the same channels, scores and maps as before there were bars, on three recorded runs.
 - Which refusal a set to bar gets.
 - That a tie between channels goes to the one in the map, and then to the lowest.

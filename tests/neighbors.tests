@@ -40,6 +40,10 @@ fn retired_beside(link_id: u32, delay: Int) -> List<Int> {
 test "a neighbor that follows README.md doesn't keep channels from coming back" {
   link_id = each<u32>(8, 9, 15)
   delay = each(0..3)
-  follows_readme = (Int(link_id) - 7) % 16 != 0
+  follows_readme = (Int(link_id) - delay) % 8 != 7
   if follows_readme { expect retired_beside(link_id, delay) == [] }
+}
+
+test "a neighbor with the same phase can keep cleared channels and rescue channels retired" {
+  expect retired_beside(8, 1) == [0] + List.filled_by(16, at => 3 + at) + [20, 39]
 }
