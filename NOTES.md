@@ -31,7 +31,7 @@ None.
 - A base that restarts under its old `link_id` is answered, and the samples keep their numbers. Unless it's told where to resume, it reports what the old one got as a gap from 0, and may deliver the last few again.
 - A sample counts as sent once it has been in a reply, heard or not. So a headset refuses a base that resumes past that for good, even once it has pushed that many.
 - Forgers aren't resisted. One forged reply can make the base report a gap of any length, after which its real headset refuses it. A forged or replayed beacon gives a headset a wrong number, like a slip.
-- Polling in the rescue and probe slots is up to the caller, and nothing checks it, though rules 3 and 5 depend on it.
+- Polling in the rescue and probe slots is up to the caller, and nothing checks it, though rules 3 and 5 depend on it. Nor does the link resist a pulse that spoils all of those slots. In rules 10 and 11, a clear channel is one that's clear in every slot.
 - A headset that counts slots takes a beacon's number whether it's joined or searching. A refused poll doesn't keep it joined.
 - While it searches, it still answers a poll that fits its old count. Until its first beacon it has no such count, and refuses every poll as `:damaged`.
 - No slot follows 2^56, so a headset whose count passes that forgets it, and is searching at once.

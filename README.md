@@ -150,6 +150,8 @@ If their slots' edges line up, links with different phases never have their resc
 - A base keeps its phase as long as its numbers keep up with the clock, through any pause. Work it out again for a base that restarts.
 - Hops can still land on a neighbor's channel by chance, in any slot.
 
+**A steady pulse can stop a link for good.** Only rescue and probe slots reach channels outside the map, and they come every 8 slots, where `slot + link_id` is a multiple of 8. With id 7, a pulse that spoils every channel in slots 1, 9, 17 and so on hits them all, as can one every 2 or 4 slots. Once the map's channels are jammed too, no reply comes for as long as both last, though the other channels are clear between pulses. The base just goes down, and reports no gap. If equipment pulses in step with the slots, give the link a phase that it misses. The times in this file count a channel as clear only if it's clear in every slot.
+
 ### Trying it
 `radio/hoplink/lab` has simulated channels, each with a chance of loss that you set. demo/main.stet uses them to show the map as Wi-Fi comes and goes, and then a late start and a slip. Build it with `stet build demo/main.stet -o tmp/demo`, and run `tmp/demo`. bench/main.stet streams for a day of 1 ms slots, which took about 100 ns a slot for both ends together.
 
@@ -224,6 +226,7 @@ Pushing more than 2^56 samples is tested to panic too.
 
 ## What's only tested
 - That the link learns: jammed channels are retired, cleared ones come back, even beside a link with another phase, and one outage leaves a clear band's map alone.
+- That a pulse every 8 slots stops a link whose map is jammed just if it hits the rescue and probe slots.
 - That a base on which nothing is barred gives the same channels, scores and maps as before there were bars, on three recorded runs.
 - Which refusal a set to bar gets.
 - That a tie between channels goes to the one in the map, and then to the lowest.

@@ -47,3 +47,13 @@ test "a neighbor that follows README.md doesn't keep channels from coming back" 
 test "a neighbor with the same phase can keep cleared channels and rescue channels retired" {
   expect retired_beside(8, 1) == [0] + List.filled_by(16, at => 3 + at) + [20, 39]
 }
+
+test "a pulse in every rescue and probe slot stops a link once its map is jammed" {
+  pulse = each(0..8)
+  var link = Link.new(usual)
+  for slot in 0..20_000 {
+    link.run_slot(slot % 8 != pulse and (link.channel() is 30..=37) == (slot < 5000))
+  }
+
+  expect link.base.latest_reply is some(slot) and (slot < 5000) == (pulse == 1)
+}
