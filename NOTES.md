@@ -11,7 +11,7 @@ None.
 5. A headset that missed a change finds its base on the rescue channels.
 6. Every sample either arrives once, in order and unchanged, or is counted in a gap of exact length. That holds with either kind of headset, across late starts, slips and searches, and across new bases if each resumes where the last one stopped.
 7. A headset's link state, queue included, fits in 384 bytes, or 448 if it counts slots itself. Neither end uses the heap, and no frame can make one panic.
-8. A headset takes a slot number only from its own base, and that number is exactly the base's. Damaged frames and other links' frames change nothing.
+8. A headset takes a slot number only from a base with its own id, and that number is exactly the base's. A refused frame changes nothing. A frame with one damaged byte is always refused, and so is one from a link that differs just in its id, if the end that hears it has the same number for the slot. Other damage, and other links' polls and replies, get through about once in four billion times, or every time for a rare pair of links.
 9. A headset transmits only in reply to a good poll. A base sends its one extra frame, the beacon, only while it's down, and that never changes a score.
 10. After a late start or a slip, a base that polls in every slot takes a reply within 250 slots if the band is clear, and within 500 if any one rescue channel is. For a count that's wrong by more than one slot, those are 320 and 600. That holds for all settings and maps.
 11. A headset that has joined, and whose count is still right, is never stranded while a channel stays clear. A base that polls in every slot hears it within 200 slots for each channel of the band, for all settings and maps. With default settings it's back within 100 slots of an outage's end, even if the rescue channels stay jammed.

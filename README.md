@@ -32,7 +32,7 @@ fn main() {
 ```
 It prints `got 0`, `got 1`, `got 2` and `lost 170 samples, from number 3`.
 
-With a `Headset`, both ends must number the slots alike, counting up by one. If a headset of either kind restarts, make both ends anew with a new `link_id`. The checksum catches noise and other links, but not an attacker.
+With a `Headset`, both ends must number the slots alike, counting up by one. If a headset of either kind restarts, make both ends anew with a new `link_id`. The checksum catches nearly all noise, but not an attacker. For other links, see "Sharing a lab".
 
 The base may skip slots, or pause. But while it's streaming, **poll in every slot where `slot + link_id` is a multiple of 8.** Those are the rescue and probe slots. A base that polls only in even slots, with an odd `link_id`, never tests a retired channel again, and stays dead for as long as its map is jammed.
 
@@ -150,6 +150,11 @@ If their slots' edges line up, links with different phases never have their resc
 - A base keeps its phase as long as its numbers keep up with the clock, through any pause. Work it out again for a base that restarts.
 - Hops can still land on a neighbor's channel by chance, in any slot.
 
+**A rare pair of links take each other's polls and replies every time.** About one pair in four billion have the same checksums, such as id 7 with the default rescue channels and id 58157 with `[20, 2, 19]`. A base then delivers its neighbor's samples as its own. To rule that out, have every base number its slots by the lab's clock, and give all links the same settings apart from their ids.
+
+- If two links need different settings, still number their slots alike, and check the pair once. Pass `poll(0)` of a new base with one link's settings to `answer`, in slot 0, of a new `Headset` with the other's. If that fails with `:damaged`, they never take each other's frames. Otherwise change an id, and check again.
+- Neither way covers an end that has another number for the slot, such as a `CountingHeadset` between a slip and its next beacon. It's left with the chance of about one in four billion.
+
 **A steady pulse can stop a link for good.** Only rescue and probe slots reach channels outside the map, and they come every 8 slots, where `slot + link_id` is a multiple of 8. With id 7, a pulse that spoils every channel in slots 1, 9, 17 and so on hits them all, as can one every 2 or 4 slots. Once the map's channels are jammed too, no reply comes for as long as both last, though the other channels are clear between pulses. The base just goes down, and reports no gap. If equipment pulses in step with the slots, give the link a phase that it misses. The times in this file count a channel as clear only if it's clear in every slot.
 
 ### Trying it
@@ -201,7 +206,8 @@ These hold for all settings. The rules on channels, maps and samples are about a
 
 **Frames**
 - Frames have the layout in link/wire.stet. Their checksum covers the settings, the slot's whole number and every other byte, and neither end takes a frame whose checksum is wrong.
-- A good poll or reply is always refused if one of its bytes has changed, if it's heard on a link that differs in just one setting, or if it's heard in another slot of the same block of 2^32. A block of 1 ms slots lasts 49 days.
+- A good poll or reply is always refused if one of its bytes has changed, if it's heard under the same slot number on a link that differs in just one setting, or if it's heard on its own link in another slot of the same block of 2^32. A block of 1 ms slots lasts 49 days.
+- Two links with the same slot numbers have the same checksum for every poll and reply, or for none. So checking one poll settles it.
 - A good beacon is always refused if one of its bytes has changed, if it's heard on a link with any other id, or on one that differs in just one setting. A `Headset` never takes one.
 - A headset answers nothing but a poll, and a base takes nothing but a reply.
 - No frame can make an end panic, either then or when it next begins a slot, gives a channel, polls or steps through the delivery. A refused frame changes nothing.
@@ -213,7 +219,7 @@ The laws that span several calls are in proved.stet, session.stet, joining.stet,
 - The laws about both ends assume that they were made from the same settings, and that a `Headset` is given the same slot numbers as its base. Unless they say otherwise, neither end has restarted.
 - A `CountingHeadset` that has never joined, or whose count is wrong, may never be heard while all three rescue channels are jammed.
 - Gaps are only exact across bases if each is given the number at which the last one stopped. A base can't tell that its number is too low.
-- The laws about samples assume that a frame arrives whole or is refused. Damage to several bytes gets past a 32-bit checksum about once in four billion times, and a forger always can.
+- The laws about samples assume that a frame arrives whole or is refused. Damage to several bytes gets past a 32-bit checksum about once in four billion times, and a forger always can. So can a rare neighbor, unless it's ruled out as in "Sharing a lab".
 - They say what happens when a frame gets through, and not that one ever will. A loss is only reported with the next reply.
 - The times to find the base assume that the base polls and sends its beacons in every slot, that a clear channel loses nothing, that there's no further slip, and that more slots are left before 2^56 than both that time and 500. They hold even if the base has restarted, unless it resumed past what the headset has sent.
 - A poll carries neither its slot's number nor its link's id, so only its checksum shows that it fits the headset's count. A count in another block of 2^32, or another link's poll on another clock, gets past that about once in four billion times. A beacon carries both.

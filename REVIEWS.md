@@ -1,4 +1,5 @@
 # Reviews
+Each review describes the package as it was then. README.md and NOTES.md say what holds today.
 
 ## 2027-01-06, at 634edae
 One bug was found. Unless a case says otherwise, the link id is 7, samples have 2 bytes and the other settings are the defaults. The base polls in every slot from 0 and sends its beacons, and one sample is pushed before each poll.

@@ -26,7 +26,7 @@ pub proof fn slots_share_checksums(settings: Settings, a: Slot, b: Slot, known: 
   start_shows(crc.crc32c_of(0, ours), crc.crc32c_of(0, theirs), known[..known.size - 4])
 }
 
-// Links that share a clock never take each other's frames, even if only their ids differ.
+// Links that number their slots alike never take each other's frames, if just their ids differ.
 pub proof fn frame_has_one_link(settings: Settings, link_id: u32, slot: Slot, frame: [u8]) {
   spec other = Settings { ..settings, link_id }
 
@@ -55,6 +55,41 @@ pub proof fn frame_has_one_setup(settings: Settings, other: Settings, slot: Slot
   theirs = context_of(other, slot)
   start_shows(crc.crc32c_of(0, ours), crc.crc32c_of(0, theirs), frame[..frame.size - 4])
   four_bytes_show(ours, theirs, if has_same_rescues { 4 } else { 7 })
+}
+
+// Any two links that number their slots alike have the same checksum for every frame, or for none.
+// So trying one frame, in any slot, settles it.
+pub proof fn one_frame_tells_links_apart(
+  ours: Settings,
+  theirs: Settings,
+  tried_slot: Slot,
+  tried: [u8],
+  slot: Slot,
+  frame: [u8],
+) {
+  require is_sealed(ours, tried_slot, tried), is_sealed(ours, slot, frame)
+
+  claim is_sealed(theirs, slot, frame) == is_sealed(theirs, tried_slot, tried)
+
+  settings_decide(ours, theirs, tried_slot, tried)
+  settings_decide(ours, theirs, slot, frame)
+}
+
+// Only the context's first ten bytes, which are the settings, can set two links' checksums apart.
+proof fn settings_decide(ours: Settings, theirs: Settings, slot: Slot, frame: [u8]) {
+  spec start = ~u32(0)
+
+  require is_sealed(ours, slot, frame)
+
+  claim is_sealed(theirs, slot, frame)
+    == (register(start, context_of(ours, 0), 10) == register(start, context_of(theirs, 0), 10))
+
+  a = context_of(ours, slot)
+  b = context_of(theirs, slot)
+  start_shows(crc.crc32c_of(0, a), crc.crc32c_of(0, b), frame[..frame.size - 4])
+  same_bytes_hide_nothing(start, a, start, b, 10, 18)
+  same_bytes_hide_nothing(start, a, start, context_of(ours, 0), 0, 10)
+  same_bytes_hide_nothing(start, b, start, context_of(theirs, 0), 0, 10)
 }
 
 // A frame with one byte changed is never good, wherever that byte is.

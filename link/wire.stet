@@ -13,8 +13,9 @@
 //
 // The checksum is a CRC-32C of 18 bytes that aren't sent, and then the frame's other bytes. Those
 // 18 are the link's id in 4, a byte each for the sample size, the channel count, the minimum map
-// size and the three rescue channels, and the slot's number in 8. So it also rejects a frame from
-// another link or slot, or from an end that's set up differently.
+// size and the three rescue channels, and the slot's number in 8. So it nearly always rejects a
+// frame from another link or slot, or from an end that's set up differently. refusals.stet says
+// when that's certain.
 //
 // A base that's down also sends a beacon, from which a headset can learn the slot's number.
 //

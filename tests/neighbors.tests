@@ -57,3 +57,42 @@ test "a pulse in every rescue and probe slot stops a link once its map is jammed
 
   expect link.base.latest_reply is some(slot) and (slot < 5000) == (pulse == 1)
 }
+
+// These settings happen to give the same checksums as the usual ones.
+const twin = Settings { ..usual, link_id: 58_157, rescue_channels: [20, 2, 19] }
+
+// Returns how many of another link's first 1000 replies link 7's base takes, if it hears them all.
+fn replies_taken_from(settings: Settings) -> Int {
+  var ours = Base.new(usual), theirs = Link.new(settings), taken = 0
+  for slot in 0..1000 {
+    _ = ours.poll(slot)
+    theirs.headset.push("ab")
+    reply = theirs.headset.answer(slot, theirs.base.poll(slot).bytes())
+    _ = theirs.base.receive(reply.bytes())
+    _ = ours.receive(reply.bytes()) catch :damaged { continue }
+    taken += 1
+  }
+
+  taken
+}
+
+// This is the check in README.md.
+fn can_tell_apart(ours: Settings, theirs: Settings) -> Bool {
+  var base = Base.new(ours), headset = Headset.new(theirs)
+  _ = headset.answer(0, base.poll(0).bytes()) catch refusal { return refusal == :damaged }
+  false
+}
+
+test "a rare pair of links take all of each other's replies, and README.md's check finds them" {
+  expect replies_taken_from(twin) == 1000 and not can_tell_apart(usual, twin)
+}
+
+test "a link that passes README.md's check has none of its replies taken" {
+  other = each(
+    Settings { ..usual, link_id: twin.link_id },
+    Settings { ..twin, link_id: 58_158 },
+    Settings { ..twin, channel_count: 21 },
+  )
+
+  expect can_tell_apart(usual, other) and replies_taken_from(other) == 0
+}
