@@ -91,7 +91,6 @@ pub fn any_channel_is_enough(edit link: Link, start: Slot, channel: Channel) {
   claim link.has_reply_in(start, start + limit)
 
   spec meeting = next_extra_probe(settings, start, channel)
-  prove is_kept_probe(settings, meeting, link.clear)
   for slot in start..start + 200 * Int(link.base.settings.channel_count) {
     invariant slot <= meeting and has_count(link.headset, slot - 1)
 

@@ -88,6 +88,8 @@ proof fn settings_decide(ours: Settings, theirs: Settings, slot: Slot, frame: [u
   b = context_of(theirs, slot)
   start_shows(crc.crc32c_of(0, a), crc.crc32c_of(0, b), frame[..frame.size - 4])
   same_bytes_hide_nothing(start, a, start, b, 10, 18)
+
+  // Each link's first ten bytes are the same in every slot.
   same_bytes_hide_nothing(start, a, start, context_of(ours, 0), 0, 10)
   same_bytes_hide_nothing(start, b, start, context_of(theirs, 0), 0, 10)
 }
