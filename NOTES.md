@@ -29,7 +29,7 @@ None.
 - A gap is reported with the next reply that gets through, so none is reported if the headset never comes back.
 - A headset refuses a poll, as `:restarted`, if the base has samples that it never sent. If it restarts before the base has any, the stream begins with its first sample after the restart.
 - A base that restarts under its old `link_id` is answered, and the samples keep their numbers. Unless it's told where to resume, it reports what the old one got as a gap from 0, and may deliver the last few again.
-- A sample counts as sent once it has been in a reply, heard or not. So a headset refuses a base that resumes past that for good, even once it has pushed that many.
+- A sample counts as sent once it has been in a reply, heard or not. So a headset refuses a base that resumes past that for good, even once it has pushed that many. Rules 10 and 11 don't cover a base that's refused as `:restarted`.
 - Forgers aren't resisted. One forged reply can make the base report a gap of any length, after which its real headset refuses it. A forged or replayed beacon gives a headset a wrong number, like a slip.
 - Polling in the rescue and probe slots is up to the caller, and nothing checks it, though rules 3 and 5 depend on it. Nor does the link resist a pulse that spoils all of those slots. In rules 10 and 11, a clear channel is one that's clear in every slot.
 - A headset that counts slots takes a beacon's number whether it's joined or searching. A refused poll doesn't keep it joined.
