@@ -88,7 +88,7 @@ It prints `joined in slot 516`, `up in slot 517`, `down in slot 1127`, `joined i
 
 - The headset is *joined* in a slot in which it takes a poll or a beacon, and for the 127 after by its own count. Otherwise it's *searching*. `is_joined()` says which, and `slot()` gives the number while it's joined. After a slip, that number is wrong until the next beacon.
 - The base is *up* in a slot in which it takes a reply, and for the 127 after. Otherwise it's *down*. `is_up(slot)` says which, and `latest_reply` is that reply's slot, if there has been one.
-- While the base is down, `beacon(slot)` gives a frame of 17 bytes. Send it on the slot's channel, after the time for a reply has passed. So the headset's radio has to listen to the end of the slot, and pass each frame to `answer` in the slot in which it was heard. A `Headset` refuses a beacon as `:damaged`.
+- While the base is down, `beacon(slot)` gives a frame of 17 bytes. Send it on the slot's channel, after the time for a reply has passed. So the headset's radio has to listen to the end of the slot, and pass each frame to `answer` in the slot in which it was heard. If each beacon is handed over after the next `begin_slot`, the headset says that it's joined but answers no poll. A `Headset` refuses a beacon as `:damaged`.
 
 If the base polls in every slot and sends its beacons, it takes a reply within this many slots of a late start, a slip or the band's clearing, whichever came last:
 
