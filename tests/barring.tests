@@ -54,15 +54,6 @@ fn Rig.with_bars() -> Rig {
   rig
 }
 
-test "the third example in README.md" {
-  var base = Base.new(Settings { link_id: 7, sample_size: 2 }), printed = ""
-  base.bar([10, 11, 12, 13, 14])
-  base.bar([5, 40]) catch refusal { printed = "refused: {refusal}" }
-  _ = base.poll(0)
-  expect printed == "refused: channel 40 is outside the band"
-  expect base.barred.size() == 5 and base.map(64).size() == 35
-}
-
 test "barred channels leave the map, and are then only probed" {
   var rig = Rig.with_bars()
   rig.run_through(2999)

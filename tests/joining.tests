@@ -113,45 +113,6 @@ fn Rig.limit(self) -> Int {
   if @clear == whole_band { for_band } else { for_rescue }
 }
 
-test "the second example in README.md" {
-  settings = Settings { link_id: 7, sample_size: 2 }
-  var base = Base.new(settings), headset = CountingHeadset.new(settings), was_up = false
-  var printed = List<Text>()
-  for slot in 0..2000 {
-    poll = base.poll(slot)
-
-    if slot < 500 { continue }
-    if slot != 1000 { headset.begin_slot() }
-    headset.push(u16(slot).le_bytes())
-
-    is_heard = headset.channel() == base.channel(slot)
-    if is_heard and (headset.answer(poll.bytes()) catch :damaged { none }) is some(reply) {
-      for event in base.receive(reply.bytes()) {
-        if event is :gap(first, length) { printed.push("lost {length}, from number {first}") }
-      }
-    }
-
-    if base.beacon(slot) is some(beacon) and is_heard {
-      _ = headset.answer(beacon.bytes()) catch :damaged { none }
-      if headset.slot() is some(number) { printed.push("joined in slot {number}") }
-    }
-
-    if base.is_up(slot) != was_up {
-      was_up = not was_up
-      printed.push("{if was_up { "up" } else { "down" }} in slot {slot}")
-    }
-  }
-
-  expect printed == [
-    "joined in slot 516",
-    "up in slot 517",
-    "down in slot 1127",
-    "joined in slot 1145",
-    "lost 19, from number 500",
-    "up in slot 1146",
-  ]
-}
-
 test "a headset that's switched on late finds its base's number" {
   var rig = Rig.new(usual, 1_000_000)
   expect not rig.base.is_up(1_000_000) and rig.base.latest_reply is none

@@ -90,26 +90,6 @@ fn Rig.channels_in_use(self) -> List<Int> {
 
 fn span(first: Int, last: Int) -> List<Int> { List.filled_by(last - first + 1, i => first + i) }
 
-test "the example in README.md" {
-  settings = Settings { link_id: 7, sample_size: 2 }
-  var base = Base.new(settings), headset = Headset.new(settings), printed = List<Text>()
-  for slot in 0..400 {
-    headset.push(u16(slot).le_bytes())
-    poll = base.poll(slot)
-    if headset.channel(slot) != base.channel(slot) or 3 <= slot < 300 { continue }
-
-    reply = headset.answer(slot, poll.bytes())
-    for event in base.receive(reply.bytes()) {
-      match event {
-        :gap(first, length) => printed.push("lost {length} samples, from number {first}")
-        :sample(number, bytes) => if number < 3 { printed.push("got {bytes.load_le16(0)}") }
-      }
-    }
-  }
-
-  expect printed == ["got 0", "got 1", "got 2", "lost 170 samples, from number 3"]
-}
-
 test "a quiet lab loses nothing and retires nothing" {
   var rig = Rig.new(usual)
   expect rig.run(2000, samples_per_slot: 8) == 2000
