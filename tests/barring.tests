@@ -1,86 +1,54 @@
-// Whole links on which channels are barred, through the package's public names only.
-import hoplink { Base, ChannelSet, CountingHeadset, Headset, Settings }
+// Whole links on which channels are barred.
+import hoplink { Base, CountingHeadset, Headset }
 import hoplink/lab { Lab }
-
-const usual = Settings { link_id: 7, sample_size: 2 }
-
-fn span(first: Int, last: Int) -> List<Int> { List.filled_by(last - first + 1, i => first + i) }
-
-fn members(set: ChannelSet) -> List<Int> { span(0, 63).filter(channel => set.has(channel)) }
-
-// A link with the usual settings, and a record of what it has done.
-type Rig {
-  lab: Lab,
-  base: Base,
-  headset: Headset,
-
-  // The channel of each slot so far.
-  channels: List<Int> = [],
-
-  // Each slot in which the map changed, and the channels that the new one lacks.
-  changes: List<(Int, List<Int>)> = [],
-  unanswered: Int = 0,
-}
-
-fn Rig.new() -> Rig {
-  Rig { lab: Lab.new(1), base: Base.new(usual), headset: Headset.new(usual) }
-}
-
-fn Rig.run_through(edit self, last: Int) {
-  for slot in @channels.size..=last {
-    @headset.push(u16(slot).le_bytes())
-    if not @lab.run_slot(slot, edit @base, edit @headset, _ => {}) { @unanswered += 1 }
-    @channels.push(@base.channel(slot))
-    lacking = span(0, 39).filter(channel => not @base.map(slot).has(channel))
-    is_same = if @changes.last() is some((_, last_lacking)) {
-      lacking == last_lacking
-    } else {
-      lacking.is_empty()
-    }
-
-    if not is_same { @changes.push((slot, lacking)) }
-  }
-}
-
-fn Rig.visits(self, channel: Int, first: Int) -> List<Int> {
-  span(first, @channels.size - 1).filter(slot => @channels[slot] == channel)
-}
+import ./rig { Rig, members, span, usual }
 
 // Returns a link on which channels 10 to 14 have just been barred, after slot 1000.
-fn Rig.with_bars() -> Rig {
-  var rig = Rig.new()
+fn with_bars() -> Rig<Headset> {
+  var rig = Rig<Headset>.new()
   rig.run_through(1000)
-  rig.base.bar(span(10, 14))
+  rig.bar(span(10, 14))
   rig
 }
 
+// Runs through the last slot, and returns those from the first on that were on this channel.
+fn visits(edit rig: Rig<Headset>, channel: Int, first: Int, last: Int) -> List<Int> {
+  rig.run_through(first - 1)
+  var slots = List<Int>()
+  for slot in first..=last {
+    _ = rig.run_slot()
+    if rig.base.channel(slot) == channel { slots.push(slot) }
+  }
+
+  slots
+}
+
 test "barred channels leave the map, and are then only probed" {
-  var rig = Rig.with_bars()
-  rig.run_through(2999)
+  var rig = with_bars()
+  expect visits(edit rig, 10, first: 1088, last: 2999) == [1441, 2081, 2721]
   expect rig.changes == [(1088, span(10, 14))] and rig.unanswered == 0
-  expect rig.visits(10, first: 1088) == [1441, 2081, 2721]
 }
 
 test "channels that are barred before the first poll leave the map in slot 64" {
-  var rig = Rig.new()
-  rig.base.bar(span(10, 14))
+  var rig = Rig<Headset>.new()
+  rig.bar(span(10, 14))
   rig.run_through(2999)
   expect rig.changes == [(64, span(10, 14))] and rig.unanswered == 0
 }
 
 test "a new set replaces the old one, and the empty set lifts every bar" {
-  var rig = Rig.with_bars()
+  var rig = with_bars()
   rig.run_through(2000)
-  rig.base.bar([30, 31])
+  rig.bar([30, 31])
   rig.run_through(3000)
-  rig.base.bar([])
+  rig.bar([])
   rig.run_through(4000)
   expect rig.changes == [(1088, span(10, 14)), (2112, [30, 31]), (3072, [])]
   expect rig.unanswered == 0
 }
 
 test "the old set stays in force after a refusal" {
-  var rig = Rig.with_bars()
+  var rig = with_bars()
   rig.run_through(2000)
   expect rig.base.bar([5, 40]) fails :outside_band(40)
   expect members(rig.base.barred) == span(10, 14)
@@ -89,11 +57,11 @@ test "the old set stays in force after a refusal" {
 }
 
 test "a channel that was jammed while it was barred stays out when the bar is lifted" {
-  var rig = Rig.with_bars()
+  var rig = with_bars()
   rig.run_through(1099)
-  rig.lab.set_loss(12, 12, 1.0)
+  rig.set_loss(12, 12, 1.0)
   rig.run_through(9000)
-  rig.base.bar([])
+  rig.bar([])
   expect rig.base.score(12) == 8
   rig.run_through(10_000)
   expect rig.changes == [(1088, span(10, 14)), (9088, [12])]
@@ -116,9 +84,9 @@ test "a counting headset finds its base on a barred rescue channel" {
 
 test "a bar comes into force 65 to 128 slots after the latest poll" {
   (latest, wait) = each((63, 65), (64, 128))
-  var rig = Rig.new()
+  var rig = Rig<Headset>.new()
   rig.run_through(latest)
-  rig.base.bar([5])
+  rig.bar([5])
   rig.run_through(300)
   expect rig.changes == [(latest + wait, [5])]
 }
@@ -132,27 +100,26 @@ test "after a pause, the old map is used for 64 more slots" {
 }
 
 test "a bar that's lifted before the next review has no effect" {
-  var rig = Rig.with_bars()
+  var rig = with_bars()
   rig.run_through(1023)
-  rig.base.bar([])
+  rig.bar([])
   rig.run_through(1300)
   expect rig.changes.is_empty()
 }
 
 test "a barred rescue channel keeps its rescue slots and its probes" {
-  var rig = Rig.new()
-  rig.base.bar([20])
-  rig.run_through(64 + 1920 - 1)
-  expect rig.visits(20, first: 64).size == 1920 / 48 + 1920 / 640
+  var rig = Rig<Headset>.new()
+  rig.bar([20])
+  expect visits(edit rig, 20, first: 64, last: 64 + 1920 - 1).size == 1920 / 48 + 1920 / 640
 }
 
 test "a channel that scores 3 when its bar is lifted has to recover first" {
-  var rig = Rig.with_bars()
+  var rig = with_bars()
   rig.run_through(1099)
-  rig.lab.set_loss(10, 10, 1.0)
+  rig.set_loss(10, 10, 1.0)
   rig.run_through(2999)
-  rig.lab.set_loss(10, 10, 0.0)
-  rig.base.bar([])
+  rig.set_loss(10, 10, 0.0)
+  rig.bar([])
   expect rig.base.score(10) == 3
 
   // The sixth good probe, in slot 6561, pushes out the first failure.
@@ -161,11 +128,11 @@ test "a channel that scores 3 when its bar is lifted has to recover first" {
 }
 
 test "barring the only channels that work leaves a map of spoiled ones" {
-  var rig = Rig.new()
-  rig.lab.set_loss(8, 39, 1.0)
+  var rig = Rig<Headset>.new()
+  rig.set_loss(8, 39, 1.0)
   rig.run_through(3000)
   expect members(rig.base.map(3000)) == span(0, 7)
-  rig.base.bar(span(0, 7))
+  rig.bar(span(0, 7))
   rig.run_through(4000)
   expect members(rig.base.map(4000)) == span(8, 15)
 }
