@@ -1,6 +1,5 @@
 // Whole links on which channels are barred.
 import hoplink { Base, CountingHeadset, Headset }
-import hoplink/lab { Lab }
 import ./rig { Rig, members, span, usual }
 
 // Returns a link on which channels 10 to 14 have just been barred, after slot 1000.
@@ -68,18 +67,12 @@ test "a channel that was jammed while it was barred stays out when the bar is li
 }
 
 test "a counting headset finds its base on a barred rescue channel" {
-  var lab = Lab.new(1), base = Base.new(usual), headset = CountingHeadset.new(usual)
-  base.bar([20])
-  lab.set_loss(0, 39, 1.0)
-  lab.set_loss(20, 20, 0.0)
-  for slot in 0..5000 { _ = base.poll(slot) }
-  for slot in 5000..=5097 {
-    headset.begin_slot()
-    headset.push(u16(slot).le_bytes())
-    expect lab.run_counted_slot(slot, edit base, edit headset, _ => {}) == (slot == 5097)
-  }
-
-  expect base.channel(5097) == 20 and not base.map(5097).has(20)
+  var rig = Rig<CountingHeadset>.new()
+  rig.bar([20])
+  rig.clear_only([20])
+  rig.poll_through(4999)
+  expect rig.reply_by(5097) == 5097
+  expect rig.base.channel(5097) == 20 and not rig.base.map(5097).has(20)
 }
 
 test "a bar comes into force 65 to 128 slots after the latest poll" {

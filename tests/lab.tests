@@ -1,6 +1,7 @@
 // The simulated lab itself. The tests of whole links mean little if it's kinder than it says.
 import hoplink { Base, CountingHeadset, Headset, Settings }
 import hoplink/lab { Lab }
+import ./rig { Rig }
 
 // With one channel, the ends always meet, so only the lab's losses stop a reply.
 const narrow = Settings {
@@ -89,25 +90,12 @@ test "a beacon is lost with the chance that was set" {
 }
 
 test "a headset that slips again and again in a noisy lab accounts for every sample" (seed: u8) {
-  settings = Settings { link_id: 7, sample_size: 2 }
-  var lab = Lab.new(seed), base = Base.new(settings), headset = CountingHeadset.new(settings)
-  var covered = 0
-  lab.set_loss(0, 39, 0.3)
+  var rig = Rig { ..Rig<CountingHeadset>.new(), lab: Lab.new(seed) }
+  rig.set_loss(0, 39, 0.3)
   for slot in 0..3300 {
-    if slot == 3000 { lab.set_loss(0, 39, 0.0) }
-    if slot % 500 != 499 { headset.begin_slot() }
-    headset.push(u16(slot).le_bytes())
-    _ = lab.run_counted_slot(slot, edit base, edit headset, event => match event {
-      :gap(first, length) => {
-        expect first == covered
-        covered += length
-      }
-      :sample(number, bytes) => {
-        expect number == covered and bytes.load_le16(0) == number
-        covered += 1
-      }
-    })
+    if slot == 3000 { rig.set_loss(0, 39, 0.0) }
+    _ = rig.run_slot(beginnings: Int(slot % 500 != 499))
   }
 
-  expect covered == 3300
+  expect rig.stream.covered == 3300
 }

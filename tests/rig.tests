@@ -4,6 +4,7 @@ import hoplink { Base, Channel, ChannelSet, Event, Refusal, Settings }
 import hoplink/lab { Lab }
 
 // A trait can't be met under an alias, so these come from where they're declared.
+import /link/counting_headset { CountingHeadset }
 import /link/headset { Headset }
 
 pub const usual = Settings { link_id: 7, sample_size: 2 }
@@ -74,9 +75,16 @@ pub data Rig<H: End> {
   pushed: Int = 0,
   barred: List<Int> = [],
 
+  // What a CountingHeadset should take the latest slot's number to be, if it has heard a beacon.
+  count: Int? = none,
+
   // What has come of it.
   stream: Audit,
   unanswered: Int = 0,
+  beacons: Int = 0,
+
+  // Where the latest delivery started, and the length of the gap that it had there.
+  delivery: (Int, Int) = (0, 0),
 
   // The base's map in the latest slot.
   map: ChannelSet,
@@ -98,15 +106,31 @@ pub fn Rig.new(settings: Settings = usual, slot: Int = 0) -> Rig<H> {
 }
 
 // Pushes some samples, runs a slot, and returns whether it had a reply. The stream is audited, the
-// base's maps are checked here, and the headset is checked by its kind's `exchange`.
-pub fn Rig.run_slot(edit self, samples: Int = 1) -> Bool {
+// base is checked here, and the headset is checked by its kind's `exchange`.
+//
+// A CountingHeadset is told `beginnings` times that the slot has begun, so any but 1 is a slip.
+pub fn Rig.run_slot(edit self, samples: Int = 1, beginnings: Int = 1) -> Bool {
   slot = @slot
   @slot += 1
+  for _ in 0..beginnings { @headset.tick() }
+  @count = @count.map(count => count + beginnings)
   @push(samples)
+
   is_review = slot >= @base.plan.switch_at
+  (covered, lost) = (@stream.covered, @stream.lost)
   is_answered = H.exchange(edit self, slot)
-  @unanswered += Int(not is_answered)
   expect is_answered == (@base.latest_reply == slot)
+  if is_answered {
+    expect @base.is_up(slot)
+    @delivery = (covered, @stream.lost - lost)
+  } else {
+    @unanswered += 1
+  }
+
+  if @base.beacon(slot) is some(beacon) {
+    expect not @base.is_up(slot) and beacon.bytes().size <= 77
+    @beacons += 1
+  }
 
   map = @base.map(slot)
   expect map.size() >= @base.settings.min_map_size
@@ -125,6 +149,7 @@ pub fn Rig.run_slot(edit self, samples: Int = 1) -> Bool {
 // What the rig needs of a kind of headset.
 pub trait End {
   make(settings: Settings) -> Self
+  tick(edit self)
   take_sample(edit self, sample: [u8])
 
   // Runs a slot in the rig's lab, checks the headset, and returns whether a reply got through.
@@ -133,6 +158,8 @@ pub trait End {
 
 pub Headset is End {
   fn make(settings: Settings) -> Headset { Headset.new(settings) }
+
+  fn tick(edit self) {}
 
   fn take_sample(edit self, sample: [u8]) { @push(sample) }
 
@@ -149,6 +176,39 @@ pub Headset is End {
   }
 }
 
+pub CountingHeadset is End {
+  fn make(settings: Settings) -> CountingHeadset { CountingHeadset.new(settings) }
+
+  fn tick(edit self) { @begin_slot() }
+
+  fn take_sample(edit self, sample: [u8]) { @push(sample) }
+
+  fn exchange(edit rig: Rig<CountingHeadset>, slot: Int) -> Bool {
+    var base = copy rig.base, headset = copy rig.headset
+    is_answered = rig.lab.run_counted_slot(
+      slot,
+      edit rig.base,
+      edit rig.headset,
+      event => rig.stream.add(event),
+    )
+    channel = rig.base.channel(slot)
+    is_heard = headset.channel() == channel and rig.is_clear[channel]
+    if is_heard { expect is_answered == (rig.count == slot) }
+    if is_answered { expect rig.headset.slot() == slot }
+
+    // The lab wouldn't show a reply that the base refused, so copies of the ends show there's none.
+    if is_heard and not is_answered {
+      expect headset.answer(base.poll(slot).bytes()) fails :damaged
+      if base.beacon(slot) is some(beacon) {
+        expect headset.answer(beacon.bytes()) is none and rig.headset.slot() == slot
+      }
+    }
+
+    if rig.headset.slot() == slot { rig.count = slot }
+    is_answered
+  }
+}
+
 // Runs some slots, and returns how many of them had a reply.
 pub fn Rig.run(edit self, slots: Int, samples_per_slot: Int = 1) -> Int {
   var replies = 0
@@ -157,6 +217,18 @@ pub fn Rig.run(edit self, slots: Int, samples_per_slot: Int = 1) -> Int {
 }
 
 pub fn Rig.run_through(edit self, last: Int) { _ = @run(last + 1 - @slot) }
+
+// Runs just the base, as if the headset were off.
+pub fn Rig.poll_through(edit self, last: Int) {
+  for slot in @slot..=last { _ = @base.poll(slot) }
+  @slot = last + 1
+}
+
+// Runs up to the next reply, which has to come by this slot, and returns the slot that it came in.
+pub fn Rig.reply_by(edit self, last: Int) -> Int {
+  while not @run_slot() { expect @slot <= last }
+  @slot - 1
+}
 
 pub fn Rig.push(edit self, count: Int) {
   for _ in 0..count {
@@ -168,6 +240,18 @@ pub fn Rig.push(edit self, count: Int) {
 pub fn Rig.set_loss(edit self, first: Channel, last: Channel, loss: F64) {
   @lab.set_loss(first, last, loss)
   @is_clear[first..last + 1].fill(loss == 0.0)
+}
+
+// Jams these channels, and clears the rest.
+pub fn Rig.jam_only(edit self, channels: [Int]) {
+  @set_loss(0, 63, 0.0)
+  for channel in channels { @set_loss(channel, channel, 1.0) }
+}
+
+// Clears these channels, and jams the rest.
+pub fn Rig.clear_only(edit self, channels: [Int]) {
+  @set_loss(0, 63, 1.0)
+  for channel in channels { @set_loss(channel, channel, 0.0) }
 }
 
 // Offers the base a set to bar, and checks that it takes just those that it can honor.
