@@ -1,4 +1,5 @@
 import crc
+import /tests/events { events }
 import ./headset { Headset }
 import ./queue
 
@@ -11,18 +12,6 @@ fn push_samples(edit headset: Headset, count: Int) {
 fn reply_in(slot: Slot, edit base: Base, edit headset: Headset) -> Frame {
   poll = base.poll(slot)
   headset.answer(slot, poll.bytes())
-}
-
-fn events(delivery: Delivery) -> List<Text> {
-  var lines = List<Text>()
-  for event in delivery {
-    lines.push(match event {
-      :gap(first, length) => "{length} lost from {first}"
-      :sample(number, bytes) => "{number} is {bytes.load_le16(0)}"
-    })
-  }
-
-  lines
 }
 
 test "a reply that's lost is sent again" {
