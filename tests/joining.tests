@@ -174,6 +174,34 @@ test "a headset that missed a move to other channels is heard with the rescue ch
   _ = rig.reply_by(7599)
 }
 
+test "in a band whose size is a multiple of 7, a headset is heard on the one clear channel" {
+  var rig = Rig<CountingHeadset>.new(Settings { ..usual, channel_count: 42 })
+  rig.clear_only(span(30, 37))
+  rig.run_through(4999)
+  rig.clear_only([11])
+  expect rig.reply_by(7569) == 7569
+  expect rig.delivery == (5000, 2442) and rig.stream.covered == 7474
+}
+
+test "a headset whose count is out by half a round is heard on the one clear rescue channel" {
+  var rig = Rig<CountingHeadset>.new()
+  rig.clear_only(span(1, 8))
+  rig.run_through(4154)
+  rig.clear_only([20])
+  expect not rig.run_slot(beginnings: 9)
+  expect rig.reply_by(4713) == 4713
+  expect rig.delivery == (4155, 431) and rig.stream.covered == 4618
+}
+
+// README.md promises no time for this.
+test "a headset that's switched on in slot 5000 is heard though the rescue channels are jammed" {
+  var rig = Rig<CountingHeadset>.new()
+  rig.poll_through(4999)
+  rig.jam_only([0, 20, 39])
+  expect rig.reply_by(5359) == 5359
+  expect rig.delivery == (0, 232) and rig.stream.covered == 264
+}
+
 type Step =
   | run(u8)
   | jam(u64)

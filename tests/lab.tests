@@ -1,7 +1,7 @@
 // The simulated lab itself. The tests of whole links mean little if it's kinder than it says.
 import hoplink { Base, CountingHeadset, Headset, Settings }
 import hoplink/lab { Lab }
-import ./rig { Rig }
+import ./rig { Rig, usual }
 
 // With one channel, the ends always meet, so only the lab's losses stop a reply.
 const narrow = Settings {
@@ -73,6 +73,20 @@ test "a refusal that the lab didn't cause is passed on" {
   expect lab.run_slot(0, edit base, edit headset, _ => {})
   headset = Headset.new(narrow)
   expect lab.run_slot(1, edit base, edit headset, _ => {}) fails :restarted
+}
+
+test "a counting headset's refusal is passed on too" {
+  var lab = Lab.new(1), base = Base.new(usual), headset = CountingHeadset.new(usual)
+  for slot in 0..1000 {
+    headset.begin_slot()
+    headset.push("ab")
+    _ = lab.run_counted_slot(slot, edit base, edit headset, _ => {})
+  }
+
+  base = Base.new(usual, wanted: 1001)
+  headset.begin_slot()
+  headset.push("ab")
+  expect lab.run_counted_slot(1000, edit base, edit headset, _ => {}) fails :restarted
 }
 
 test "a beacon is lost with the chance that was set" {

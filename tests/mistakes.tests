@@ -1,5 +1,5 @@
 // The caller's mistakes, which README.md says panic. Each is tried beside the nearest good call.
-import hoplink { Base, Headset, Settings }
+import hoplink { Base, CountingHeadset, Headset, Settings }
 import sim
 import tasks
 
@@ -48,6 +48,15 @@ test "a sample has to be of the agreed size" {
   for size in [0, 1, 2, 3, 4, 33] {
     expect panics(() => {
       var headset = Headset.new(usual)
+      headset.push(List.filled(size, u8(1)))
+    }) == (size != 2)
+  }
+}
+
+test "a counting headset's sample has to be of the agreed size too" {
+  for size in [1, 2, 3] {
+    expect panics(() => {
+      var headset = CountingHeadset.new(usual)
       headset.push(List.filled(size, u8(1)))
     }) == (size != 2)
   }

@@ -1,7 +1,7 @@
 // One end starts afresh, and its partner doesn't.
-import hoplink { Base, Headset, Settings }
+import hoplink { Base, CountingHeadset, Headset }
 import ./events { events }
-import ./rig { usual }
+import ./rig { Rig, span, usual }
 
 fn push(edit headset: Headset, value: Int) { headset.push(u16(value).le_bytes()) }
 
@@ -88,4 +88,36 @@ test "a headset goes on refusing a base that resumes past what it has sent" {
   }
 
   expect base.latest_reply is none
+}
+
+test "a counting headset that waited for a base to resume loses just what its queue dropped" {
+  var rig = Rig<CountingHeadset>.new()
+  rig.run_through(999)
+  rig.replace_base(wanted: 1000)
+  rig.pause_through(1299)
+  expect rig.reply_by(1304) == 1304
+  expect rig.delivery == (1000, 177) and rig.stream.covered == 1209
+}
+
+test "a counting headset that has refused one base answers the next, which resumes rightly" {
+  var rig = Rig<CountingHeadset>.new()
+  rig.run_through(999)
+  rig.replace_base(wanted: 1001)
+  for _ in 1000..1100 { expect rig.run_slot() fails :restarted }
+
+  rig.replace_base(wanted: 1000)
+  expect rig.run_slot() and rig.base.latest_reply == 1100
+  expect rig.delivery == (1000, 0) and rig.stream.covered == 1032
+}
+
+test "a base that resumes has no bars, and its headset follows it back to the whole band" {
+  var rig = Rig<Headset>.new()
+  rig.bar(span(8, 39))
+  rig.run_through(999)
+  rig.replace_base(wanted: 1000)
+  expect rig.base.barred.size() == 0 and rig.channels_in_use() == span(0, 39)
+
+  expect not rig.run_slot()
+  expect rig.run_slot() and rig.delivery == (1000, 0) and rig.stream.covered == 1002
+  expect rig.run(198) == 198 and rig.base.latest_reply == 1199
 }

@@ -111,10 +111,7 @@ pub fn Rig.new(settings: Settings = usual, slot: Int = 0) -> Rig<H> {
 // A CountingHeadset is told `beginnings` times that the slot has begun, so any but 1 is a slip.
 pub fn Rig.run_slot(edit self, samples: Int = 1, beginnings: Int = 1) -> Bool {
   slot = @slot
-  @slot += 1
-  for _ in 0..beginnings { @headset.tick() }
-  @count = @count.map(count => count + beginnings)
-  @push(samples)
+  @begin_slot(samples, beginnings)
 
   is_review = slot >= @base.plan.switch_at
   (covered, lost) = (@stream.covered, @stream.lost)
@@ -144,6 +141,13 @@ pub fn Rig.run_slot(edit self, samples: Int = 1, beginnings: Int = 1) -> Bool {
 
   @map = map
   is_answered
+}
+
+fn Rig.begin_slot(edit self, samples: Int, beginnings: Int) {
+  @slot += 1
+  for _ in 0..beginnings { @headset.tick() }
+  @count = @count.map(count => count + beginnings)
+  @push(samples)
 }
 
 // What the rig needs of a kind of headset.
@@ -222,6 +226,11 @@ pub fn Rig.run_through(edit self, last: Int) { _ = @run(last + 1 - @slot) }
 pub fn Rig.poll_through(edit self, last: Int) {
   for slot in @slot..=last { _ = @base.poll(slot) }
   @slot = last + 1
+}
+
+// Runs just the headset, as if the base were off.
+pub fn Rig.pause_through(edit self, last: Int) {
+  for _ in @slot..=last { @begin_slot(samples: 1, beginnings: 1) }
 }
 
 // Runs up to the next reply, which has to come by this slot, and returns the slot that it came in.
