@@ -3,7 +3,7 @@
 pub module
 
 import random
-import ./hoplink { Base, Channel, CountingHeadset, Event, Headset, Refusal, Slot }
+import ./hoplink { Base, Channel, CountingHeadset, Event, Frame, Headset, Refusal, Slot }
 import ./link/channels { max_channels }
 
 pub type Probability = F64 where 0.0 <= it <= 1.0
@@ -32,13 +32,7 @@ pub fn Lab.run_slot(
   poll = base.poll(slot)
   channel = base.channel(slot)
   if headset.channel(slot) != channel { return false }
-
-  heard_poll = @carry(channel, poll.bytes())
-  reply = headset.answer(slot, heard_poll) catch :damaged { return false }
-  heard_reply = @carry(channel, reply.bytes())
-  delivery = base.receive(heard_reply) catch :damaged { return false }
-  for event in delivery { on_event(event) }
-  true
+  @exchange(channel, poll, edit base, heard => headset.answer(slot, heard), on_event)
 }
 
 // Does the same for a headset that counts slots, and then sends the base's beacon if it has one.
@@ -53,19 +47,29 @@ pub fn Lab.run_counted_slot(
   poll = base.poll(slot)
   channel = base.channel(slot)
   if headset.channel() != channel { return false }
-
-  heard_poll = @carry(channel, poll.bytes())
-  if (headset.answer(heard_poll) catch :damaged { none }) is some(reply) {
-    heard_reply = @carry(channel, reply.bytes())
-    if (some(base.receive(heard_reply)) catch :damaged { none }) is some(delivery) {
-      for event in delivery { on_event(event) }
-      return true
-    }
-  }
+  if @exchange(channel, poll, edit base, heard => headset.answer(heard), on_event) { return true }
 
   beacon = base.beacon(slot) else return false
   _ = headset.answer(@carry(channel, beacon.bytes())) catch :damaged { none }
   false
+}
+
+// Carries a poll to a headset's `answer`, and any reply back. Returns whether the base took one.
+fn Lab.exchange(
+  edit self,
+  channel: Channel,
+  poll: Frame,
+  edit base: Base,
+  answer: fn([u8]) -> Frame? fails Refusal,
+  on_event: fn(Event),
+) -> Bool fails Refusal {
+  heard_poll = @carry(channel, poll.bytes())
+  response = answer(heard_poll) catch :damaged { return false }
+  reply = response else return false
+  heard_reply = @carry(channel, reply.bytes())
+  delivery = base.receive(heard_reply) catch :damaged { return false }
+  for event in delivery { on_event(event) }
+  true
 }
 
 // Returns what's heard of a frame. One that's spoiled is either cut short or has a byte changed.
