@@ -4,7 +4,7 @@ import ./channels { Channel }
 import ./contact { is_in_contact }
 import ./headset { Headset }
 import ./hop { Slot }
-import ./search { search_channel, search_slots }
+import ./search { CountOrigin, search_channel, search_slots }
 import ./settings { Settings }
 import ./wire { Frame, Refusal }
 
@@ -92,7 +92,8 @@ pub fn CountingHeadset.channel(self) -> Channel {
   claim never allocates
 
   if @is_joined() { return @headset.channel(@count) }
-  search_channel(@headset.settings, @headset.map(@count), @count, @heard_at is not none)
+  origin: CountOrigin = if @heard_at is none { :arbitrary } else { :beacon }
+  search_channel(@headset.settings, @headset.map(@count), @count, origin)
 }
 
 // Takes a frame that was heard in this slot. Returns the reply to a poll, or none for a beacon. If

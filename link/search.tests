@@ -9,7 +9,7 @@ fn longest_wait(
   settings: Settings,
   count: Int,
   slot: Int,
-  has_joined: Bool,
+  origin: CountOrigin,
   is_clear: fn(Channel) -> Bool,
 ) -> Int {
   var longest = 0, wait = 0
@@ -17,7 +17,7 @@ fn longest_wait(
     wait += 1
     longest = max(longest, wait)
     channel = channel_for(settings, theirs, slot + passed)
-    if is_clear(channel) and search_channel(settings, ours, count + passed, has_joined) == channel {
+    if is_clear(channel) and search_channel(settings, ours, count + passed, origin) == channel {
       wait = 0
     }
   }
@@ -27,12 +27,12 @@ fn longest_wait(
 
 test "a search meets the base every 64 slots, and on each rescue channel in 192, or misses it once" {
   settings = Settings { ..usual, channel_count: each(40, 42) }
-  has_joined = each(false, true)
+  origin = each(CountOrigin.all)
   for count in 0..search_slots {
-    tries = if has_joined and (5000 - count) % 16 == 8 { 2 } else { 1 }
-    expect longest_wait(settings, count, 5000, has_joined, _ => true) <= 64 * tries
+    tries = if origin == :beacon and (5000 - count) % 16 == 8 { 2 } else { 1 }
+    expect longest_wait(settings, count, 5000, origin, _ => true) <= 64 * tries
     for rescue in [0, 20, 39] {
-      wait = longest_wait(settings, count, 5000, has_joined, channel => channel == rescue)
+      wait = longest_wait(settings, count, 5000, origin, channel => channel == rescue)
       expect wait <= 192 * tries
     }
   }
@@ -43,7 +43,7 @@ test "with the right count, a search meets the base off the rescue channels ever
   slot: u32,
 ) {
   settings = Settings { ..usual, link_id }
-  expect longest_wait(settings, slot, slot, true, channel => channel is not 0 | 20 | 39) <= 64
+  expect longest_wait(settings, slot, slot, :beacon, channel => channel is not 0 | 20 | 39) <= 64
 }
 
 test "with the right count, a search is there for a probe of each channel of any band in time" {
@@ -53,6 +53,8 @@ test "with the right count, a search is there for a probe of each channel of any
   for slot in 0..500 * size {
     :probe(channel) = slot_kind(settings, slot) else continue
     expect slot - met_at[channel] <= 200 * size
-    if search_channel(settings, settings.band(), slot, true) == channel { met_at[channel] = slot }
+    if search_channel(settings, settings.band(), slot, :beacon) == channel {
+      met_at[channel] = slot
+    }
   }
 }
