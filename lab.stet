@@ -55,7 +55,8 @@ pub fn Lab.run_counted_slot(
 }
 
 // Carries a poll to a headset's `answer`, and any reply back. Returns whether the base took one.
-fn Lab.exchange(
+// Without `inline`, `run_slot` takes about 7% longer.
+inline fn Lab.exchange(
   edit self,
   channel: Channel,
   poll: Frame,
