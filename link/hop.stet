@@ -20,7 +20,7 @@ pub type SlotKind = hop | rescue(Channel) | probe(Channel)
 // turn, which is how a retired one is tested again.
 pub fn slot_kind(settings: Settings, slot: Slot) -> SlotKind {
   // The offset staggers links that share a clock, whose rescue slots would otherwise all collide.
-  // neighbors.stet says just which links it keeps apart.
+  // laws/neighbors.stet says just which links it keeps apart.
   turn = slot + Int(settings.link_id)
   round = turn / round_slots
   if turn % round_slots == 0 {

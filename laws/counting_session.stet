@@ -1,13 +1,13 @@
-// The law in session.stet, for a headset that counts slots. This file is only here for its proofs.
+// The law in session.stet, for a headset that counts slots.
 //
 // Nothing ties `begin_slot` to the base's slots, so any order of these calls covers every late
 // start, slip and search.
-import ./link/base { Base }
-import ./link/counting_headset { CountingHeadset }
-import ./link/hop { Slot }
-import ./link/queue { SampleNumber }
-import ./link/settings { Settings }
-import ./link/wire { Refusal }
+import ../link/base { Base }
+import ../link/counting_headset { CountingHeadset }
+import ../link/hop { Slot }
+import ../link/queue { SampleNumber }
+import ../link/settings { Settings }
+import ../link/wire { Refusal }
 import ./session { holds_end_of }
 
 // The last three fields are as in a Session.

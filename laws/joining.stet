@@ -1,13 +1,13 @@
-// The laws for how soon a counting headset is heard. This file is only here for its proofs.
+// The laws for how soon a counting headset is heard.
 //
 // Each runs the real ends from any state, with a poll and a sample in every slot. A frame gets
 // through just if both ends are on the same channel, and that channel is clear.
-import ./link/base { Base }
-import ./link/channels { Channel, ChannelSet }
-import ./link/counting_headset { CountingHeadset }
-import ./link/hop { Slot, channel_for }
-import ./link/settings { Settings }
-import ./link/wire
+import ../link/base { Base }
+import ../link/channels { Channel, ChannelSet }
+import ../link/counting_headset { CountingHeadset }
+import ../link/hop { Slot, channel_for }
+import ../link/settings { Settings }
+import ../link/wire
 
 // The two ends, and what stays the same while they look for each other.
 pub data Link { base: Base, headset: CountingHeadset, clear: ChannelSet, sample: List<u8> }

@@ -1,6 +1,6 @@
-// The laws behind README.md's rule for neighboring links. This file is only here for its proofs.
-import ./link/hop { Slot, slot_kind }
-import ./link/settings { Settings }
+// The laws behind README.md's rule for neighboring links.
+import ../link/hop { Slot, slot_kind }
+import ../link/settings { Settings }
 
 // A link whose base gives its first slot this number, when the lab's clock says `start`. That clock
 // counts slots.

@@ -1,12 +1,12 @@
-// The law for a whole session's stream. This file is only here for its proofs.
+// The law for a whole session's stream.
 //
 // A Session can only be made and changed by the functions here, in any order. A frame that's
 // refused changes nothing, so it counts as lost.
-import ./link/base { Base }
-import ./link/headset { Headset }
-import ./link/hop { Slot }
-import ./link/queue { SampleNumber }
-import ./link/settings { Settings }
+import ../link/base { Base }
+import ../link/headset { Headset }
+import ../link/hop { Slot }
+import ../link/queue { SampleNumber }
+import ../link/settings { Settings }
 
 pub type Session {
   base: Base,
@@ -25,7 +25,7 @@ pub type Session {
   claim @base.settings == @headset.settings and holds_end_of(@headset, @pushed)
   claim if @is_stale { @base.wanted > @headset.first_unsent }
 
-  // This is what the laws in proved.stet require.
+  // This is what the laws in plans.stet and gaps.stet require.
   claim @is_stale or @base.wanted == @covered and @base.wanted <= @headset.first_unsent
 
 pub spec fn holds_end_of(headset: Headset, pushed: [u8]) -> Bool {
