@@ -213,7 +213,7 @@ These hold for all settings. The rules on channels, maps and samples are about a
 - No frame can make an end panic, either then or when it next begins a slot, gives a channel, polls or steps through the delivery. A refused frame changes nothing.
 - Making an end, beginning a slot, asking for its channel or status, pushing, polling, making a beacon, answering, receiving and stepping through a delivery never allocate.
 
-The laws that span several calls are in laws/ and link/refusals.stet.
+The laws that span several calls are in laws/.
 
 ### Where the proofs stop
 - The laws about both ends assume that they were made from the same settings, and that a `Headset` is given the same slot numbers as its base. Unless they say otherwise, neither end has restarted.

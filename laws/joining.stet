@@ -8,6 +8,7 @@ import ../link/counting_headset { CountingHeadset }
 import ../link/hop { Slot, channel_for }
 import ../link/settings { Settings }
 import ../link/wire
+import ./frames
 
 // The two ends, and what stays the same while they look for each other.
 pub data Link { base: Base, headset: CountingHeadset, clear: ChannelSet, sample: List<u8> }
@@ -225,7 +226,7 @@ fn exchange(edit base: Base, edit headset: CountingHeadset, slot: Slot, poll: [u
   claim base.wanted <= headset.inner().first_unsent and base.free_slot == slot + 1
 
   reply = (headset.answer(poll) catch _ { none }) else return false
-  proof wire.slots_share_checksums(base.settings, headset.own_count(), slot, poll, reply.bytes())
+  proof frames.slots_share_checksums(base.settings, headset.own_count(), slot, poll, reply.bytes())
   _ = base.receive(reply.bytes()) catch _ { return false }
   true
 }

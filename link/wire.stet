@@ -14,8 +14,8 @@
 // The checksum is a CRC-32C of 18 bytes that aren't sent, and then the frame's other bytes. Those
 // 18 are the link's id in 4, a byte each for the sample size, the channel count, the minimum map
 // size and the three rescue channels, and the slot's number in 8. So it nearly always rejects a
-// frame from another link or slot, or from an end that's set up differently. refusals.stet says
-// when that's certain.
+// frame from another link or slot, or from an end that's set up differently. laws/frames.stet
+// says when that's certain.
 //
 // A base that's down also sends a beacon, from which a headset can learn the slot's number.
 //
@@ -27,8 +27,6 @@
 //
 // The inversion makes a headset that knows nothing of beacons refuse one as `:damaged`, which its
 // caller already takes for noise.
-part refusals
-
 import crc
 import ./channels { ChannelSet }
 import ./hop { Slot }
@@ -236,11 +234,11 @@ pub spec fn is_sealed(settings: Settings, slot: Slot, frame: [u8]) -> Bool {
     and frame.load_le32(frame.size - 4) == checksum_of(settings, slot, frame[..frame.size - 4])
 }
 
-spec fn checksum_of(settings: Settings, slot: Slot, body: [u8]) -> u32 {
+pub spec fn checksum_of(settings: Settings, slot: Slot, body: [u8]) -> u32 {
   crc.crc32c_of(crc.crc32c_of(0, context_of(settings, slot)), body)
 }
 
-spec fn context_of(settings: Settings, slot: Slot) -> [u8] {
+pub spec fn context_of(settings: Settings, slot: Slot) -> [u8] {
   settings.link_id.le_bytes()[..]
     + [settings.sample_size, settings.channel_count, settings.min_map_size]
     + settings.rescue_channels[..]
