@@ -214,7 +214,7 @@ test "a bar between a poll and its reply changes no score or plan, and loses no 
 // What happens in a slot, or between two.
 type Turn = answered | answered_twice | after_a_gap | unanswered | damaged | skipped(u16)
 
-// The scores as README.md and NOTES.md give them. Each channel has a list of whether it failed.
+// The scores as README.md gives them. Each channel has a list of whether it failed.
 type Tally { tries: List<List<Bool>>, run: List<Int> = [] }
 
 fn Tally.add(edit self, channel: Channel, has_failed: Bool) {

@@ -11,7 +11,8 @@ pub type Headset {
   pub readonly plan: Plan,
   queue: Queue,
 
-  // No reply has had this sample or a later one, so its own base can't be further on than this.
+  // No reply has had this sample or a later one. A base that wants a later one is refused, since it
+  // either has samples from before the headset restarted, or was told to resume too far on.
   pub readonly first_unsent: SampleNumber = 0,
 }
   claim @plan.suits(@settings) and @queue.sample_size == @settings.sample_size

@@ -6,7 +6,8 @@
 import ./channels { Channel, ChannelSet }
 import ./settings { Settings, rescue_channel_count }
 
-// Time is divided into slots, which both ends number alike. Each has one channel.
+// Time is divided into slots, each of which has one channel. The base numbers them. A Headset is
+// given the same numbers, and a CountingHeadset keeps a count, which is wrong after a slip.
 pub type Slot = Size
 
 // Each round of this many slots has one rescue slot and one probe slot.

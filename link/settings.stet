@@ -7,7 +7,9 @@ pub const rescue_channel_count = 3
 pub const max_sample_size = 32
 
 pub data Settings {
-  // Chooses the hop sequence. Use a new one for each session, and for each link in a room.
+  // Chooses the hop sequence, and which slots are rescue and probe slots. Use a new one for each
+  // session. Links in one room also need different phases, which depend on their ids modulo 8 and
+  // on when their bases start. README.md gives the rule, under "Sharing a lab".
   link_id: u32,
 
   // The bytes in one sample, such as 8 for four electrodes of 16 bits.
