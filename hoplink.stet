@@ -11,6 +11,8 @@
 //
 // To replace a base in the middle of a stream, give `Base.new` the first sample that's still
 // wanted.
+//
+// The code is in link/. The files in laws/ are only there for their proofs.
 
 pub module
 
